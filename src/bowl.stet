@@ -1,0 +1,135 @@
+// The dishes, and how soup sloshes and spills in them. Lengths are in mm, and volumes in
+// microliters, which are cubic mm.
+import math { pi }
+import ./motion { ticks_per_second }
+
+// Each is an upright cylinder. `rim` is how far the rim is above the soup as it's served.
+pub table Bowl | radius: F64 | depth: F64 | rim: F64 {
+  cup          | 45.0        | 50.0       | 15.0
+  bowl         | 90.0        | 40.0       | 20.0
+  tureen       | 130.0       | 70.0       | 30.0
+}
+
+const gravity = 9810.0
+const damping_ratio = 0.03
+
+// A cylinder's slowest wave has this wavenumber times its radius. It's the first peak of the Bessel
+// function J1.
+const first_mode = 1.8412
+
+// The flow over a weir, in microliters a second, is this times its width times its head to the 1.5.
+const weir_coefficient = 54.0
+
+// A wave below this height is set to zero. Left to fade, it would become a subnormal float, and
+// arithmetic on those is many times slower.
+const calm = 1e-9
+
+fn Bowl.area(self) -> F64 { pi * @radius * @radius }
+
+pub fn Bowl.serving(self) -> Size {
+  (@area() * @depth).round().to_int(0, 1 << 32) else panic("the bowl is impossibly large")
+}
+
+// In radians a second, if there were no damping.
+fn Bowl.natural_frequency(self) -> F64 {
+  wavenumber = first_mode / @radius
+  (gravity * wavenumber * (wavenumber * @depth).tanh()).sqrt()
+}
+
+fn Bowl.frequency(self) -> F64 {
+  @natural_frequency() * (1.0 - damping_ratio * damping_ratio).sqrt()
+}
+
+// The seconds that a wave takes to swing there and back.
+pub fn Bowl.period(self) -> F64 { 2.0 * pi / @frequency() }
+
+// The fraction of its height that a wave keeps over this time.
+pub fn Bowl.fade(self, seconds: F64) -> F64 {
+  (-damping_ratio * @natural_frequency() * seconds).exp()
+}
+
+// The size of the wave that a sudden change of 1 mm/s raises.
+pub fn Bowl.sensitivity(self) -> F64 {
+  tilt = 2.0 / (first_mode * first_mode - 1.0) * @radius / gravity
+  tilt * @natural_frequency().powi(2) / @frequency()
+}
+
+// The oscillator along one axis, as a point that spirals in to the origin. `height` is the soup's
+// rise at the east or north wall, and `swing` is what the height is heading for in a quarter
+// period.
+pub type Wave { pub readonly height: F64 = 0.0, swing: F64 = 0.0 }
+
+// One tick's turn of that spiral. It solves the oscillator exactly, so no error builds up.
+type Turn { cos: F64, sin: F64 }
+
+inline fn Wave.advance(edit self, turn: Turn) {
+  (@height, @swing) =
+    (turn.cos * @height + turn.sin * @swing, turn.cos * @swing - turn.sin * @height)
+  if @size_squared() < calm * calm { self = Wave {} }
+}
+
+inline fn Wave.size_squared(self) -> F64 { @height * @height + @swing * @swing }
+
+pub type Soup {
+  pub readonly bowl: Bowl,
+  pub readonly east: Wave = Wave {},
+  pub readonly north: Wave = Wave {},
+  pub readonly served: Size,
+  pub readonly lost: Size = 0,
+  // How far the rim is above the level of still soup. It grows as soup is lost.
+  pub readonly headroom: F64,
+  turn: Turn,
+  sensitivity: F64,
+}
+  claim @lost <= @served
+
+pub fn Soup.new(bowl: Bowl) -> Soup {
+  tick = 1.0 / F64(ticks_per_second)
+  (angle, fade) = (bowl.frequency() * tick, bowl.fade(tick))
+  Soup {
+    bowl,
+    served: bowl.serving(),
+    headroom: bowl.rim,
+    turn: Turn { cos: fade * angle.cos(), sin: fade * angle.sin() },
+    sensitivity: bowl.sensitivity(),
+  }
+}
+
+// Changes the bowl's velocity by this many mm/s. The soup piles up at the back.
+pub inline fn Soup.jolt(edit self, east: F64, north: F64) {
+  @east.swing -= @sensitivity * east
+  @north.swing -= @sensitivity * north
+}
+
+// Lets one tick pass.
+pub inline fn Soup.advance(edit self) {
+  @east.advance(@turn)
+  @north.advance(@turn)
+  if @tops_rim() { @spill() }
+}
+
+// The surface is a tilted plane, so its highest point on a round wall combines the two axes.
+inline fn Soup.crest_squared(self) -> F64 {
+  @east.height * @east.height + @north.height * @north.height
+}
+
+// How high the soup reaches now, above its still level.
+pub fn Soup.crest(self) -> F64 { @crest_squared().sqrt() }
+
+inline fn Soup.tops_rim(self) -> Bool { @crest_squared() > @headroom * @headroom }
+
+// The rim acts as a weir that's as wide as the bowl's radius.
+fn Soup.spill(edit self) {
+  head = @crest() - @headroom
+  flow = weir_coefficient * @bowl.radius * head * head.sqrt() / F64(ticks_per_second)
+
+  // At least a drop goes over, and at most what's left.
+  @lost = min(@lost + flow.to_int_clamped(1, 1 << 32), @served)
+  @headroom = @bowl.rim + F64(@lost) / @bowl.area()
+}
+
+// The size of the slosh. Until the next jolt, no crest will be higher.
+pub fn Soup.slosh(self) -> F64 { (@east.size_squared() + @north.size_squared()).sqrt() }
+
+// Whether any more could spill without another jolt.
+pub fn Soup.may_spill(self) -> Bool { @slosh() > @headroom }
