@@ -18,3 +18,20 @@ pub data Command { east: CommandPart = 0, north: CommandPart = 0 }
 pub data Velocity { east: VelocityPart = 0, north: VelocityPart = 0 }
 
 pub const stop = Command {}
+
+// The joystick, held still for a while.
+pub data Move { command: Command, ticks: Size }
+
+// A sum of Velocities, one for each tick, from the room's southwest corner.
+pub data Position { east: Int = 0, north: Int = 0 }
+
+// How many of a Position's units make a millimeter.
+pub const millimeter = fine * ticks_per_second
+
+pub inline fn Command.velocity(self) -> Velocity {
+  Velocity { east: Int(@east) * fine, north: Int(@north) * fine }
+}
+
+pub inline fn Position.after_tick(self, velocity: Velocity) -> Position {
+  Position { east: @east + velocity.east, north: @north + velocity.north }
+}

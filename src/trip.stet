@@ -1,0 +1,88 @@
+// One trip, made by two robots that get the same commands: one raw, and one through the shaper.
+import ./bowl { Bowl, Soup }
+import ./motion { Command, Move, Position, Velocity, fine, ticks_per_second }
+import ./shaper { Impulses, Shaper }
+
+// The period that the shaper is built for, as a percentage of the bowl's real one.
+pub type Tuning = Int where 50 <= it <= 200
+
+pub data Setup { bowl: Bowl = :bowl, tuning: Tuning = 100 }
+
+pub fn Setup.impulses(self) -> Impulses {
+  half_period = @bowl.period() / 2.0
+  ticks = (half_period * F64(ticks_per_second * @tuning) / 100.0).round()
+  gap = ticks.to_int() else panic("every bowl has a period")
+  Impulses(gap, @bowl.fade(half_period))
+}
+
+pub type Robot {
+  pub readonly soup: Soup,
+  pub readonly position: Position,
+  pub readonly velocity: Velocity = Velocity {},
+  // The ticks from the start of the trip to its latest stop, and the slosh at that moment, in mm.
+  pub readonly travel_ticks: Size = 0,
+  pub readonly slosh_left: F64 = 0.0,
+}
+
+pub fn Robot.is_moving(self) -> Bool { @velocity != Velocity {} }
+
+// The wheels follow their orders exactly and at once.
+inline fn Robot.drive(edit self, velocity: Velocity, tick: Size) {
+  if velocity != @velocity {
+    @soup.jolt(
+      F64(velocity.east - @velocity.east) / F64(fine),
+      F64(velocity.north - @velocity.north) / F64(fine),
+    )
+    @velocity = velocity
+    if not @is_moving() { (@travel_ticks, @slosh_left) = (tick, @soup.slosh()) }
+  }
+
+  @position = @position.after_tick(velocity)
+  @soup.advance()
+}
+
+pub type Trip {
+  pub readonly raw: Robot,
+  pub readonly shaped: Robot,
+  pub readonly ticks: Size = 0,
+  shaper: Shaper,
+}
+
+// Both robots start at rest, each with a fresh bowl.
+pub fn Trip.new(setup: Setup, start: Position) -> Trip {
+  robot = Robot { soup: Soup(setup.bowl), position: start }
+  Trip { raw: robot, shaped: robot, shaper: Shaper(setup.impulses()) }
+}
+
+pub inline fn Trip.tick(edit self, command: Command) {
+  @raw.drive(command.velocity(), @ticks)
+  @shaped.drive(@shaper.shape(command), @ticks)
+  @ticks += 1
+}
+
+// Whether both robots have stopped, with no command left in the shaper. The shaped robot can also
+// stand still between two impulses, so its own velocity doesn't tell.
+pub fn Trip.is_at_rest(self) -> Bool {
+  not @raw.is_moving() and @ticks > @raw.travel_ticks + @shaper.impulses.span()
+}
+
+// Soup can go on spilling after a robot stops, and that counts toward the trip.
+pub fn Trip.is_over(self) -> Bool {
+  @is_at_rest() and not @raw.soup.may_spill() and not @shaped.soup.may_spill()
+}
+
+// Makes the moves, and then lets go of the joystick until the trip is over. Calls `watch` after
+// each tick.
+pub inline fn Trip.run<E>(edit self, moves: [Move], watch: fn(Trip) fails E) {
+  for move in moves {
+    for _ in 0..move.ticks {
+      @tick(move.command)
+      watch(self)
+    }
+  }
+
+  while not @is_over() {
+    @tick(motion.stop)
+    watch(self)
+  }
+}
