@@ -35,3 +35,25 @@ pub inline fn Command.velocity(self) -> Velocity {
 pub inline fn Position.after_tick(self, velocity: Velocity) -> Position {
   Position { east: @east + velocity.east, north: @north + velocity.north }
 }
+
+// In mm/s.
+pub type Speed = Int where 0 <= it <= top_speed
+
+// The speed that a robot keeps unless it's told otherwise.
+pub const walking_speed = 600
+
+// The columns are in ten-thousandths. A diagonal's are rounded down, so it's never too fast.
+pub table Heading | eastward: Int | northward: Int {
+  north           | 0             | 10_000
+  northeast       | 7071          | 7071
+  east            | 10_000        | 0
+  southeast       | 7071          | -7071
+  south           | 0             | -10_000
+  southwest       | -7071         | -7071
+  west            | -10_000       | 0
+  northwest       | -7071         | 7071
+}
+
+pub fn Heading.at(self, speed: Speed) -> Command {
+  Command { east: i16(speed * @eastward / 10_000), north: i16(speed * @northward / 10_000) }
+}
