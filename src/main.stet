@@ -2,6 +2,7 @@
 import cli
 import io
 import ./bowl { Bowl }
+import ./chart { Chart }
 import ./motion { Move, Position }
 import ./report { Totals }
 import ./script
@@ -24,17 +25,17 @@ Options is cli.Cli {
 type BadLine { number: Int, problem: script.Problem }
 
 fn run_trip(setup: Setup, moves: [Move], edit totals: Totals, print: fn([u8]) fails io.Error) {
-  var trip = Trip(setup, Position {})
-  trip.run(moves, _ => {})
+  var trip = Trip(setup, Position {}), waves = Chart(setup, moves)
+  trip.run(moves, now => waves.watch(now))
   totals.add(trip)
-  print(report.describe_trip("Trip {totals.trips}", Position {}, trip))
+  print(report.describe_trip("Trip {totals.trips}", Position {}, trip) + waves.finish(trip))
 }
 
 // Each trip is reported as soon as it's been typed.
 fn drive(setup: Setup, file: cli.File?) {
   io.with_stdout(print => {
     input = io.reader_or_stdin(file?.path())
-    print(report.describe_setup(setup))
+    print(report.describe_setup(setup) + chart.legend)
     var reader = script.Reader(), totals = Totals {}, number = 0
     input.each_line(line => {
       number += 1

@@ -11,16 +11,21 @@ test "drive reports each trip, and the totals" with scenarios {
   stdout = """
     The bowl holds 1,017.9 mL, 20 mm below its rim, and sloshes every 0.54 s.
     The shaper sends 27.4% of a command at once, 49.9% after 0.27 s, 22.7% after 0.54 s.
+    In the charts of wave height, █ is a wave up to the rim, and ! is a spill.
 
     Trip 1: both robots stop 1.80 m east and 0.60 m north
               travel time       soup lost  slosh left
       raw          4.50 s        557.3 mL    57.34 mm
       shaped       5.04 s          0.0 mL     0.00 mm
+      raw    |!!!!!!!!!!!!!!!!!██!█████████▇▇█▆!!!!!!!!!!!!█!!█!!█!!██████████████|
+      shaped |▅▆▄▄▅▄                           ▄▇▆▄▆▆▁          ▃▄▃▃▃▃            |
 
     Trip 2: both robots stop 0.20 m west and 0.00 m north
               travel time       soup lost  slosh left
       raw          1.00 s          0.0 mL    14.58 mm
       shaped       1.54 s          0.0 mL     0.00 mm
+      raw    |▃▆▇▇▆▄▂▃▅▆▆▅▃▁▄▅▆▆▄▂▂▄▅▅▅▅▆▅▄▂▂▄▅▅▅▃▁▂▄▅▅▄▃▁▃▄▄▄▄▂▁▃▄▄▄▃▁▁▃▃▄▃▂▁|
+      shaped |▁▂▂▂▂▁ ▁▁▂▂▁▁            ▁▂▂▂▂▁ ▁▁▂▂▁▁                          |
 
     In all: 2 trips, 695 ticks
               travel time       soup lost clean trips

@@ -1,0 +1,69 @@
+// Draws the height of each robot's waves over time, as a row of bars.
+import ./bowl { Soup }
+import ./motion { Move, ticks_per_second }
+import ./trip { Setup, Trip }
+
+pub const spill_mark = '!'
+
+// From empty to full, in eighths.
+pub const blocks: [Char; 9] = [' ', '▁', '▂', '▃', '▄', '▅', '▆', '▇', '█']
+
+pub const legend = "In the charts of wave height, █ is a wave up to the rim, and ! is a spill.\n"
+
+const max_bars = 68
+
+// One robot's bars, and what its soup has done since the last of them.
+pub type Strip { pub readonly bars: List<Char> = [], peak: F64 = 0.0, lost_before: Int = 0 }
+
+pub fn Strip.new() -> Strip { Strip {} }
+
+pub inline fn Strip.watch(edit self, soup: Soup) {
+  crest = soup.crest()
+  if crest > @peak { @peak = crest }
+}
+
+// A full bar is a wave that would reach the rim of a fresh bowl.
+pub fn Strip.end_bar(edit self, soup: Soup) {
+  eighths = (8.0 * @peak / soup.bowl.rim).round().to_int_clamped(0, 8)
+  @bars.push(if soup.lost > @lost_before { spill_mark } else { blocks[eighths] })
+  (@peak, @lost_before) = (0.0, soup.lost)
+}
+
+fn Strip.text(self) -> Text { @bars.map(bar => "{bar}").join("") }
+
+// Covers a trip's moves, the shaper's delay and a second more, to show what's left of the slosh.
+pub type Chart {
+  raw: Strip = Strip {},
+  shaped: Strip = Strip {},
+  ticks_per_bar: Int,
+  bar_count: Int,
+}
+
+pub fn Chart.new(setup: Setup, moves: [Move]) -> Chart {
+  ticks = moves.sum(move => Int(move.ticks)) + setup.impulses().span() + ticks_per_second
+  ticks_per_bar = ticks.ceil_div(max_bars)
+  Chart { ticks_per_bar, bar_count: ticks.ceil_div(ticks_per_bar) }
+}
+
+// Call this after each tick.
+pub inline fn Chart.watch(edit self, trip: Trip) {
+  @raw.watch(trip.raw.soup)
+  @shaped.watch(trip.shaped.soup)
+  if trip.ticks == (@raw.bars.size + 1) * @ticks_per_bar and not @is_full() {
+    @raw.end_bar(trip.raw.soup)
+    @shaped.end_bar(trip.shaped.soup)
+  }
+}
+
+fn Chart.is_full(self) -> Bool { @raw.bars.size == @bar_count }
+
+// A calm trip is over before its chart is full, so this watches a copy of it stand still.
+pub fn Chart.finish(edit self, trip: Trip) -> Text {
+  var later = copy trip
+  while not @is_full() {
+    later.tick(motion.stop)
+    @watch(later)
+  }
+
+  "  raw    |{@raw.text()}|\n  shaped |{@shaped.text()}|\n"
+}

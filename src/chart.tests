@@ -1,0 +1,19 @@
+fn rows(speed: motion.CommandPart, ticks: Size) -> List<Text> {
+  moves = [Move { command: motion.Command { east: speed }, ticks }]
+  var trip = Trip(Setup {}, motion.Position {}), chart = Chart(Setup {}, moves)
+  trip.run(moves, now => chart.watch(now))
+  chart.finish(trip).lines().map(line => Text(line))
+}
+
+test "the shaped wave is two humps, and the raw one spills" {
+  [raw, shaped] = rows(600, 300) else panic("there are two robots")
+  expect raw.contains("!") and not shaped.contains("!")
+  expect shaped.split('|').get(1)?.words().count() == 2
+}
+
+test "a still bowl draws nothing" { expect rows(0, 50)[0] == "  raw    |{" ".repeat(68)}|" }
+
+test "a chart fits in 80 columns, however long the trip" (speed: motion.CommandPart, ticks: u16) {
+  [raw, shaped] = rows(speed, ticks) else panic("there are two robots")
+  expect raw.char_count() == shaped.char_count() and 50 < raw.char_count() < 80
+}
