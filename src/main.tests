@@ -65,3 +65,21 @@ test "a bad line exits with 1, and a bad file or option with 2" with scenarios {
       == CommandResult { exit_code: 2, stderr: "soup: --tuning must be 50 to 200 (see --help)\n" }
   })
 }
+
+test "--print totals gives the same totals, and no trips" with scenarios {
+  with_tool(() => {
+    (_, totals) = run_command("drive moves").stdout.cut_text("In all")
+    brief = run_command("drive moves --print totals").stdout
+    expect brief.cut_text("In all").1 == totals and not brief.contains("Trip")
+  })
+}
+
+test "--print ticks gives a row for each tick" with scenarios {
+  with_tool(() => {
+    csv = run_command("drive moves --print ticks").stdout
+    rows = csv.lines()
+    expect rows.size == 1 + 695
+    expect rows[1] == "1,1,600,0,6.196,0,164.39208984375,0,1.698,0"
+    expect rows[695].starts_with("2,155,0,0,")
+  })
+}
