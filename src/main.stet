@@ -4,6 +4,7 @@ import io
 import ./bowl { Bowl }
 import ./script
 import ./shift { Detail, Shift }
+import ./tour { Tour }
 import ./trip { Setup, Tuning }
 
 // A robot waiter carries soup with and without input shaping, and compares the spills.
@@ -14,9 +15,17 @@ data Options {
 }
 
 type Command =
-  | drive(file: cli.File?, Drive)  // make the moves in FILE or standard input, such as "east 2.5"
+  // make the moves in FILE or standard input, such as "east 2.5"
+  | drive(file: cli.File?, DriveOptions)
+  | tour(TourOptions)  // serve random tables, with generated moves
 
-data Drive {
+data DriveOptions {
+  print: Detail = :trips,  // a report on each trip, just the totals, or every tick as CSV
+}
+
+data TourOptions {
+  trips: Size = 4,         // how many bowls to deliver
+  seed: Int = 1,           // picks the tables and the driver's pace
   print: Detail = :trips,  // a report on each trip, just the totals, or every tick as CSV
 }
 
@@ -24,12 +33,13 @@ Options is cli.Cli {
   bowl as "--bowl", tuning as "--tuning PERCENT", command as "COMMAND"
 }
 
-Drive is cli.Cli { print as "--print" }
+DriveOptions is cli.Cli { print as "--print" }
+TourOptions is cli.Cli { print as "--print" }
 
 type BadLine { number: Int, problem: script.Problem }
 
 // Each trip is reported as soon as it's been typed.
-fn drive(setup: Setup, file: cli.File?, options: Drive) {
+fn drive(setup: Setup, file: cli.File?, options: DriveOptions) {
   io.with_stdout(print => {
     input = io.reader_or_stdin(file?.path())
     var shift = Shift.begin(setup, options.print, print)
@@ -37,10 +47,22 @@ fn drive(setup: Setup, file: cli.File?, options: Drive) {
     input.each_line(line => {
       number += 1
       ended = reader.add_line(line) catch problem { fail BadLine { number, problem } }
-      if ended is some(moves) { shift.run(moves, print) }
+      if ended is some(moves) { shift.run(none, moves, print) }
     })
 
-    if reader.end_trip() is some(moves) { shift.run(moves, print) }
+    if reader.end_trip() is some(moves) { shift.run(none, moves, print) }
+    shift.end(print)
+  })
+}
+
+fn serve_tables(setup: Setup, options: TourOptions) {
+  io.with_stdout(print => {
+    var shift = Shift.begin(setup, options.print, print), tour = Tour(options.seed)
+    for _ in 0..options.trips {
+      delivery = tour.next_delivery()
+      shift.run(delivery.label(), delivery.moves, print)
+    }
+
     shift.end(print)
   })
 }
@@ -50,6 +72,7 @@ fn main() -> u8 {
   setup = Setup { bowl: options.bowl, tuning: options.tuning }
   match options.command {
     :drive(file, given) => drive(setup, file, given)
+    :tour(given) => serve_tables(setup, given)
   } catch e {
     return match e {
       BadLine(bad) => io.report(1, "soup: line {bad.number}: {bad.problem.message}")

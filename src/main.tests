@@ -83,3 +83,13 @@ test "--print ticks gives a row for each tick" with scenarios {
     expect rows[695].starts_with("2,155,0,0,")
   })
 }
+
+test "a seed repeats its tour" with scenarios {
+  with_tool(() => {
+    first = run_command("tour --trips 3 --seed 7")
+    expect first.stdout.contains("Trip 1, kitchen to table")
+      and first.stdout.contains("all: 3 trips")
+    expect run_command("tour --trips 3 --seed 7") == first
+    expect run_command("tour --trips 3 --seed 8") != first
+  })
+}

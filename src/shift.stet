@@ -19,14 +19,16 @@ pub fn Shift.begin(setup: Setup, detail: Detail, print: fn([u8]) fails io.Error)
   Shift { setup, detail }
 }
 
-pub fn Shift.run(edit self, moves: [Move], print: fn([u8]) fails io.Error) {
+// `label` says where the trip goes, if that's known.
+pub fn Shift.run(edit self, label: Str?, moves: [Move], print: fn([u8]) fails io.Error) {
   number = @totals.trips + 1
   var trip = Trip(@setup, Position {})
   match @detail {
     :trips => {
       var waves = Chart(@setup, moves)
       trip.run(moves, now => waves.watch(now))
-      print(report.describe_trip("Trip {number}", Position {}, trip) + waves.finish(trip))
+      title = if label is some(text) { "Trip {number}, {text}" } else { "Trip {number}" }
+      print(report.describe_trip(title, Position {}, trip) + waves.finish(trip))
     }
     :totals => trip.run(moves, _ => {})
     :ticks => trip.run(moves, now => print(report.csv_row(number, now)))

@@ -14,3 +14,7 @@ expect_text 'both robots stop 120000.00 m east and 0.00 m north'
 awk 'BEGIN { for (i = 0; i < 500000; i++) print "north 0.07 100\nwest 0.03 50" }' > moves
 timeout 10 "$PROGRAM" drive moves > out
 expect_text 'both robots stop 7500.00 m west and 35000.00 m north'
+
+# Some twenty million ticks of generated trips.
+timeout 20 "$PROGRAM" tour --trips 20000 --print totals > out
+expect_text 'In all: 20,000 trips'
