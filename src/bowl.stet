@@ -132,4 +132,7 @@ fn Soup.spill(edit self) {
 pub fn Soup.slosh(self) -> F64 { (@east.size_squared() + @north.size_squared()).sqrt() }
 
 // Whether any more could spill without another jolt.
-pub fn Soup.may_spill(self) -> Bool { @slosh() > @headroom }
+pub fn Soup.may_spill(self) -> Bool { @slosh() > @headroom and not @is_gone() }
+
+// The oscillator runs on in an empty bowl, but there's no wave to show.
+pub fn Soup.is_gone(self) -> Bool { @lost == @served }

@@ -4,11 +4,12 @@ import ./motion { Move, ticks_per_second }
 import ./trip { Setup, Trip }
 
 pub const spill_mark = '!'
+const empty_mark = '·'
 
 // From empty to full, in eighths.
 pub const blocks: [Char; 9] = [' ', '▁', '▂', '▃', '▄', '▅', '▆', '▇', '█']
 
-pub const legend = "In the charts of wave height, █ is a wave up to the rim, and ! is a spill.\n"
+pub const legend = "In the charts, █ is a wave up to the rim, ! a spill and · an empty bowl.\n"
 
 const max_bars = 68
 
@@ -25,7 +26,8 @@ pub inline fn Strip.watch(edit self, soup: Soup) {
 // A full bar is a wave that would reach the rim of a fresh bowl.
 pub fn Strip.end_bar(edit self, soup: Soup) {
   eighths = (8.0 * @peak / soup.bowl.rim).round().to_int_clamped(0, 8)
-  @bars.push(if soup.lost > @lost_before { spill_mark } else { blocks[eighths] })
+  bar = if soup.is_gone() { empty_mark } else { blocks[eighths] }
+  @bars.push(if soup.lost > @lost_before { spill_mark } else { bar })
   (@peak, @lost_before) = (0.0, soup.lost)
 }
 

@@ -11,7 +11,7 @@ test "drive reports each trip, and the totals" with scenarios {
   stdout = """
     The bowl holds 1,017.9 mL, 20 mm below its rim, and sloshes every 0.54 s.
     The shaper sends 27.4% of a command at once, 49.9% after 0.27 s, 22.7% after 0.54 s.
-    In the charts of wave height, █ is a wave up to the rim, and ! is a spill.
+    In the charts, █ is a wave up to the rim, ! a spill and · an empty bowl.
 
     Trip 1: both robots stop 1.80 m east and 0.60 m north
               travel time       soup lost  slosh left
@@ -91,5 +91,12 @@ test "a seed repeats its tour" with scenarios {
       and first.stdout.contains("all: 3 trips")
     expect run_command("tour --trips 3 --seed 7") == first
     expect run_command("tour --trips 3 --seed 8") != first
+  })
+}
+
+test "an empty bowl shows no slosh" with scenarios {
+  with_tool(() => {
+    stdout = run_command("drive", input: "east 3\nnorth 1.5 100\n").stdout
+    expect stdout.contains("1,017.9 mL     no soup\n") and stdout.contains("·····|\n  shaped |")
   })
 }

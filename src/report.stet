@@ -40,7 +40,7 @@ fn row(name: Str, time: Str, lost: Str, last: Str) -> Text {
 }
 
 fn robot_row(name: Str, robot: Robot) -> Text {
-  slosh = "{robot.slosh_left.to_fixed(2)} mm"
+  slosh = if robot.soup.is_gone() { "no soup" } else { "{robot.slosh_left.to_fixed(2)} mm" }
   row(name, seconds(robot.travel_ticks), milliliters(robot.soup.lost), slosh)
 }
 
