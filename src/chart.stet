@@ -31,6 +31,12 @@ pub fn Strip.end_bar(edit self, soup: Soup) {
   (@peak, @lost_before) = (0.0, soup.lost)
 }
 
+// Ends a bar, and drops the oldest if the strip is full.
+pub fn Strip.scroll(edit self, soup: Soup) {
+  @end_bar(soup)
+  if @bars.size > max_bars { _ = @bars.remove(0) }
+}
+
 fn Strip.text(self) -> Text { @bars.map(bar => "{bar}").join("") }
 
 // Covers a trip's moves, the shaper's delay and a second more, to show what's left of the slosh.
