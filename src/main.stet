@@ -1,11 +1,17 @@
-// The command line. This is the only module that reads or prints.
+// The command line, which connects the other modules to files and the terminal.
 import cli
 import io
+import screen_io { ScreenIo }
+import terminal
+import extra/term_ui as ui
 import ./bowl { Bowl }
+import ./game { Game }
+import ./report
 import ./script
 import ./shift { Detail, Shift }
 import ./tour { Tour }
 import ./trip { Setup, Tuning }
+import ./view
 
 // A robot waiter carries soup with and without input shaping, and compares the spills.
 data Options {
@@ -15,6 +21,7 @@ data Options {
 }
 
 type Command =
+  | play  // drive the robot yourself, from the keyboard
   // make the moves in FILE or standard input, such as "east 2.5"
   | drive(file: cli.File?, DriveOptions)
   | tour(TourOptions)  // serve random tables, with generated moves
@@ -37,6 +44,7 @@ DriveOptions is cli.Cli { print as "--print" }
 TourOptions is cli.Cli { print as "--print" }
 
 type BadLine { number: Int, problem: script.Problem }
+type NoScreen { reason: LogLine }
 
 // Each trip is reported as soon as it's been typed.
 fn drive(setup: Setup, file: cli.File?, options: DriveOptions) {
@@ -67,15 +75,31 @@ fn serve_tables(setup: Setup, options: TourOptions) {
   })
 }
 
+fn play(setup: Setup) {
+  var game = Game(setup, Random.below(1 << 32))
+  (_, received) = terminal.full_screen(2s, screen => with ScreenIo = screen.io() {
+    ui.run(edit game, ui.Options { uses_mouse: false }, (edit draft, edit provider) => {
+      with ui.View = edit provider { view.show(edit draft) }
+    })
+  }) catch e {
+    fail NoScreen { reason: "{e}" }
+  }
+
+  if received is some(signal) { Signals.exit_with_signal(signal) }
+  io.write_stdout(report.describe_setup(setup) + game.final_totals().describe())
+}
+
 fn main() -> u8 {
   options = cli.read<Options>("soup") catch e { return cli.report(e) }
   setup = Setup { bowl: options.bowl, tuning: options.tuning }
   match options.command {
+    :play => play(setup)
     :drive(file, given) => drive(setup, file, given)
     :tour(given) => serve_tables(setup, given)
   } catch e {
     return match e {
       BadLine(bad) => io.report(1, "soup: line {bad.number}: {bad.problem.message}")
+      NoScreen(failure) => io.report(2, "soup: can't play: {failure.reason}")
       io.Error(reason) => io.report(2, "soup: {reason}")
     }
   }

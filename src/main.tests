@@ -1,5 +1,6 @@
 // These tests run the real main on a simulated machine.
-import server/scenarios { CommandResult, becomes_true, run_command, start_command }
+import extra/tui
+import server/scenarios { CommandResult, HostProcess, becomes_true, run_command, start_command }
 
 const two_trips = "east 3\nnorth 1.5 40\nserve\nwest 1 20\n"
 
@@ -98,5 +99,30 @@ test "an empty bowl shows no slosh" with scenarios {
   with_tool(() => {
     stdout = run_command("drive", input: "east 3\nnorth 1.5 100\n").stdout
     expect stdout.contains("1,017.9 mL     no soup\n") and stdout.contains("·····|\n  shaped |")
+  })
+}
+
+fn screen(process: HostProcess) -> Text {
+  var pane = tui.Pane.new(80, 24, 0)
+  _ = pane.push(process.terminal_output().bytes)
+  pane.frame(0).text()
+}
+
+test "play drives the robots, and prints the totals on quitting" with scenarios {
+  with_tool(() => {
+    process = start_command("play", has_terminal: true)
+    expect becomes_true(1s, () => screen(process).contains("Drive up to table"))
+    process.type_text("d")
+    expect becomes_true(20s, () => screen(process).contains("10.75 s"))
+    process.type_text("q")
+    expect process.wait_for_exit(1s) == 0
+    expect process.terminal_output().contains("In all: 1 trip")
+  })
+}
+
+test "play needs a terminal" with scenarios {
+  with_tool(() => {
+    result = run_command("play")
+    expect result.exit_code == 2 and result.stderr.starts_with("soup: can't play: ")
   })
 }
