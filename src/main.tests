@@ -1,4 +1,5 @@
 // These tests run the real main on a simulated machine.
+import tasks
 import extra/tui
 import server/scenarios { CommandResult, HostProcess, becomes_true, run_command, start_command }
 
@@ -11,7 +12,7 @@ fn with_tool(scene: fn()) {
 test "drive reports each trip, and the totals" with scenarios {
   stdout = """
     The bowl holds 1,017.9 mL, 20 mm below its rim, and sloshes every 0.54 s.
-    The shaper sends 27.4% of a command at once, 49.9% after 0.27 s, 22.7% after 0.54 s.
+    The shaper sends 27.4% of a command now, 49.9% after 0.27 s, 22.7% after 0.54 s.
     In the charts, █ is a wave up to the rim, ! a spill and · an empty bowl.
 
     Trip 1: both robots stop 1.80 m east and 0.60 m north
@@ -113,7 +114,11 @@ test "play drives the robots, and prints the totals on quitting" with scenarios 
     process = start_command("play", has_terminal: true)
     expect becomes_true(1s, () => screen(process).contains("Drive up to table"))
     process.type_text("d")
-    expect becomes_true(20s, () => screen(process).contains("10.75 s"))
+
+    // The east wall is 10.75 s away, and the shaper adds a period.
+    _ = tasks.sleep(12s)
+    shown = screen(process)
+    expect shown.contains("raw     10.75 s") and shown.contains("shaped  11.29 s")
     process.type_text("q")
     expect process.wait_for_exit(1s) == 0
     expect process.terminal_output().contains("In all: 1 trip")

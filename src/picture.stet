@@ -38,8 +38,8 @@ pub fn draw(edit frame: Frame, game: Game) {
   frame.put(0, 0, "Steady Soup", Style { ..soup_style, bold: true })
   frame.append("  {status(game)}", plain)
   draw_room(edit frame, game)
-  draw_side(edit frame, :raw, game.trip.raw, game.raw, game.totals.raw)
-  draw_side(edit frame, :shaped, game.trip.shaped, game.shaped, game.totals.shaped)
+  draw_side(edit frame, :raw, game.trip.raw, game.raw, game.totals.raw, game.trip.ticks)
+  draw_side(edit frame, :shaped, game.trip.shaped, game.shaped, game.totals.shaped, game.trip.ticks)
   draw_robots(edit frame, game)
 
   joystick = if game.heading is some(heading) { heading.name } else { "released" }
@@ -103,36 +103,27 @@ fn draw_robots(edit frame: Frame, game: Game) {
   }
 }
 
-// Draws one robot's puddles, bowl, chart and results.
-fn draw_side(edit frame: Frame, side: Side, robot: Robot, trail: Trail, tally: Tally) {
+// Draws one robot's puddles, bowl and results.
+fn draw_side(edit frame: Frame, side: Side, robot: Robot, trail: Trail, tally: Tally, now: Int) {
   for puddle in trail.puddles {
     draw_mark(edit frame, puddle.position(), side.puddle, Style { color: side.color })
   }
 
+  soup = robot.soup
   (left, top) = (floor_columns + 4, 1 + 9 * side.line)
   frame.put(left, top, side.name, side.style())
-  frame.append("  {report.milliliters(robot.soup.served - robot.soup.lost)} left", plain)
-  draw_bowl(edit frame, (left, top + 1), robot.soup, robot.soup.east, "west   east")
-  draw_bowl(
-    edit frame,
-    (left + bowl_columns + 4, top + 1),
-    robot.soup,
-    robot.soup.north,
-    "south north",
-  )
+  frame.append("  {report.milliliters(soup.served - soup.lost)} left", plain)
+  draw_bowl(edit frame, (left, top + 1), soup, soup.east, "west   east")
+  draw_bowl(edit frame, (left + bowl_columns + 4, top + 1), soup, soup.north, "south north")
 
   row = floor_rows + 3 + 2 * side.line
+  time = report.seconds(if robot.is_moving() { now } else { robot.travel_ticks })
   frame.put(0, row, side.name.pad_end(8), side.style())
-  frame.append("{report.seconds(robot.travel_ticks)} to its last stop, ", plain)
-  frame.append("{report.milliliters(robot.soup.lost)} lost", plain)
-  frame.append("  (all trips: {report.milliliters(tally.lost)})", dim)
+  frame.append("{time}, {report.milliliters(soup.lost)} lost", plain)
+  frame.append("  (on finished trips: {report.milliliters(tally.lost)})", dim)
   for i, bar in trail.waves.bars {
-    frame.put(
-      8 + i,
-      row + 1,
-      "{bar}",
-      if bar == chart.spill_mark { spill_style } else { soup_style },
-    )
+    style = if bar == chart.spill_mark { spill_style } else { soup_style }
+    frame.put(8 + i, row + 1, "{bar}", style)
   }
 }
 

@@ -35,3 +35,7 @@ test "the shaped robot trails the raw one, over the raw one's puddles" {
   expect lines[9].contains("~~S~R") and not lines[9].contains("*")
   expect lines[19].contains("!") and not lines[21].contains("!")
 }
+
+test "the clock runs while a robot moves" {
+  expect lines_of(driven_east(100))[20].starts_with("shaped  1.00 s, 0.0 mL lost")
+}

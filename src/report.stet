@@ -30,7 +30,7 @@ pub fn describe_setup(setup: Setup) -> Text {
   (bowl, impulses) = (setup.bowl, setup.impulses())
   "The {bowl.name} holds {milliliters(bowl.serving())}, {bowl.rim} mm below its rim, "
     + "and sloshes every {bowl.period().to_fixed(2)} s.\n"
-    + "The shaper sends {percent(impulses.first)} of a command at once, "
+    + "The shaper sends {percent(impulses.first)} of a command now, "
     + "{percent(impulses.middle)} after {seconds(impulses.gap)}, "
     + "{percent(impulses.last)} after {seconds(impulses.span())}.\n"
 }
