@@ -1,5 +1,7 @@
 // A ZVD (zero vibration and derivative) input shaper. It splits each command into three impulses,
 // half a slosh period apart, so that the wave from the middle one cancels the other two.
+part shaper_spec
+
 import ./motion { Command, Velocity, fine }
 
 const history_size = 128
@@ -44,16 +46,39 @@ pub type Shaper {
   // A ring of the latest commands, in which `next` is the slot of the oldest.
   history: [Command; history_size] = [motion.stop; history_size],
   next: Slot = 0,
+  // Every command so far. Only claims can read this, and it takes no memory.
+  pub readonly commands: ProofOnly<List<Command>> = proof_only([]),
 }
+  claim every ticks in 1..history_size {
+    @history[(@next + history_size - ticks) % history_size] == ago(@commands, ticks)
+  }
 
 pub fn Shaper.new(impulses: Impulses) -> Shaper { Shaper { impulses } }
 
 // Takes this tick's command, and returns this tick's velocity.
 pub inline fn Shaper.shape(edit self, command: Command) -> Velocity {
+  claim @commands == old @commands + [command] and @impulses == old @impulses
+  claim never allocates
+
+  // The result is the convolution of the commands with the impulses.
+  claim result.east == convolution(@impulses, @commands, :east)
+  claim result.north == convolution(@impulses, @commands, :north)
+
+  // Whatever its direction, it's no faster than the fastest of the commands that it blends.
+  claim speed_squared(result.east, result.north)
+    <= fine * fine
+      * fastest_squared(
+        ago(@commands, 1),
+        ago(@commands, 1 + @impulses.gap),
+        ago(@commands, 1 + 2 * @impulses.gap),
+      )
+
   earlier = @recall(@impulses.gap)
   earliest = @recall(2 * @impulses.gap)
+  proof blend_is_no_faster(@impulses, command, earlier, earliest)
   @history[@next] = command
   @next = (@next + 1) & (history_size - 1)
+  @commands = proof_only(@commands + [command])
   Velocity {
     east: @impulses.blend(command.east, earlier.east, earliest.east),
     north: @impulses.blend(command.north, earlier.north, earliest.north),

@@ -1,0 +1,59 @@
+// The terms of the shaper's claims, and the lemmas that prove them. None of this is compiled.
+part of shaper
+
+// The command from this many ticks before the next one. The robot stood still before the first.
+pub spec fn ago(commands: [Command], ticks: Int) -> Command {
+  if 1 <= ticks <= commands.size { commands[commands.size - ticks] } else { Command {} }
+}
+
+pub spec type Axis = east | north
+
+pub spec fn along(axis: Axis, command: Command) -> Int {
+  match axis {
+    :east => command.east
+    :north => command.north
+  }
+}
+
+// The output for the latest of these commands.
+pub spec fn convolution(impulses: Impulses, commands: [Command], axis: Axis) -> Int {
+  impulses.first * along(axis, ago(commands, 1))
+    + impulses.middle * along(axis, ago(commands, 1 + impulses.gap))
+    + impulses.last * along(axis, ago(commands, 1 + 2 * impulses.gap))
+}
+
+spec fn speed_squared(east: Int, north: Int) -> Int { east * east + north * north }
+
+spec fn fastest_squared(a: Command, b: Command, c: Command) -> Int {
+  max(
+    speed_squared(a.east, a.north),
+    max(speed_squared(b.east, b.north), speed_squared(c.east, c.north)),
+  )
+}
+
+// The square of a weighted mean is at most the weighted mean of the squares.
+proof fn square_of_mean(p: Int, q: Int, r: Int, a: Int, b: Int, c: Int) {
+  require p >= 0, q >= 0, r >= 0
+  claim (p * a + q * b + r * c) * (p * a + q * b + r * c)
+    <= (p + q + r) * (p * a * a + q * b * b + r * c * c)
+
+  prove p * q * ((a - b) * (a - b)) >= 0
+  prove p * r * ((a - c) * (a - c)) >= 0
+  prove q * r * ((b - c) * (b - c)) >= 0
+}
+
+proof fn blend_is_no_faster(impulses: Impulses, a: Command, b: Command, c: Command) {
+  spec p = impulses.first
+  spec q = impulses.middle
+  spec r = impulses.last
+  spec limit = fastest_squared(a, b, c)
+  claim speed_squared(p * a.east + q * b.east + r * c.east, p * a.north + q * b.north + r * c.north)
+    <= fine * fine * limit
+
+  square_of_mean(p, q, r, a.east, b.east, c.east)
+  square_of_mean(p, q, r, a.north, b.north, c.north)
+  prove p * speed_squared(a.east, a.north) <= p * limit
+  prove q * speed_squared(b.east, b.north) <= q * limit
+  prove r * speed_squared(c.east, c.north) <= r * limit
+  prove p * limit + q * limit + r * limit == fine * limit
+}
