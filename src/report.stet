@@ -45,7 +45,8 @@ fn robot_row(name: Str, robot: Robot) -> Text {
 }
 
 pub fn describe_trip(title: Str, start: Position, trip: Trip) -> Text {
-  if trip.shaped.position != trip.raw.position { panic("the robots stopped in different places") }
+  proved require trip.shaped.position == trip.raw.position
+
   "\n{title}: both robots stop {displacement(start, trip.raw.position)}\n"
     + row("", "travel time", "soup lost", "slosh left")
     + robot_row("raw", trip.raw)

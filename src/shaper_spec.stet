@@ -57,3 +57,62 @@ proof fn blend_is_no_faster(impulses: Impulses, a: Command, b: Command, c: Comma
   prove r * speed_squared(c.east, c.north) <= r * limit
   prove p * limit + q * limit + r * limit == fine * limit
 }
+
+// The sum of the latest `ticks` commands.
+pub spec fn recent(commands: [Command], ticks: Int, axis: Axis) -> Int {
+  if ticks <= 0 {
+    0
+  } else {
+    recent(commands, ticks - 1, axis) + along(axis, ago(commands, ticks))
+  }
+}
+
+// The distance that has been commanded, but that later impulses have yet to cover.
+pub spec fn backlog(impulses: Impulses, commands: [Command], axis: Axis) -> Int {
+  impulses.middle * recent(commands, impulses.gap, axis)
+    + impulses.last * recent(commands, 2 * impulses.gap, axis)
+}
+
+proof fn recent_slides(commands: [Command], command: Command, ticks: Int, axis: Axis) {
+  require ticks >= 0
+  claim recent(commands + [command], ticks, axis)
+      + along(axis, ago(commands + [command], ticks + 1))
+    == recent(commands, ticks, axis) + along(axis, command)
+
+  if ticks > 0 { recent_slides(commands, command, ticks - 1, axis) }
+}
+
+// What a tick doesn't send of its command joins the backlog, because the weights sum to one.
+pub proof fn nothing_is_dropped(
+  impulses: Impulses,
+  commands: [Command],
+  command: Command,
+  axis: Axis,
+) {
+  claim backlog(impulses, commands + [command], axis)
+      + convolution(impulses, commands + [command], axis)
+    == backlog(impulses, commands, axis) + fine * along(axis, command)
+
+  recent_slides(commands, command, impulses.gap, axis)
+  recent_slides(commands, command, 2 * impulses.gap, axis)
+}
+
+proof fn stops_add_nothing(commands: [Command], ticks: Int, axis: Axis) {
+  require every back in 1..=ticks { ago(commands, back) == Command {} }
+  claim recent(commands, ticks, axis) == 0
+
+  if ticks > 0 { stops_add_nothing(commands, ticks - 1, axis) }
+}
+
+pub proof fn backlog_drains(impulses: Impulses, commands: [Command]) {
+  claim if every back in 1..=2 * impulses.gap { ago(commands, back) == Command {} } {
+    backlog(impulses, commands, :east) == 0 and backlog(impulses, commands, :north) == 0
+  }
+
+  if every back in 1..=2 * impulses.gap { ago(commands, back) == Command {} } {
+    stops_add_nothing(commands, impulses.gap, :east)
+    stops_add_nothing(commands, 2 * impulses.gap, :east)
+    stops_add_nothing(commands, impulses.gap, :north)
+    stops_add_nothing(commands, 2 * impulses.gap, :north)
+  }
+}

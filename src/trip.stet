@@ -1,7 +1,7 @@
 // One trip, made by two robots that get the same commands: one raw, and one through the shaper.
 import ./bowl { Bowl, Soup }
 import ./motion { Command, Move, Position, Velocity, fine, ticks_per_second }
-import ./shaper { Impulses, Shaper }
+import ./shaper { Impulses, Shaper, ago, backlog }
 
 // The period that the shaper is built for, as a percentage of the bowl's real one.
 pub type Tuning = Int where 50 <= it <= 200
@@ -47,14 +47,37 @@ pub type Trip {
   pub readonly ticks: Size = 0,
   shaper: Shaper,
 }
+  // The shaped robot trails the raw one by just what the shaper still has to send.
+  claim @raw.position.east - @shaped.position.east
+    == backlog(@shaper.impulses, @shaper.commands, :east)
+  claim @raw.position.north - @shaped.position.north
+    == backlog(@shaper.impulses, @shaper.commands, :north)
+
+  // While the raw robot stands still, every command since it stopped has been a stop.
+  claim if not @raw.is_moving() {
+    every back in 1..=@ticks - @raw.travel_ticks { ago(@shaper.commands, back) == motion.stop }
+  }
 
 // Both robots start at rest, each with a fresh bowl.
 pub fn Trip.new(setup: Setup, start: Position) -> Trip {
+  proof shaper.backlog_drains(setup.impulses(), [])
   robot = Robot { soup: Soup(setup.bowl), position: start }
   Trip { raw: robot, shaped: robot, shaper: Shaper(setup.impulses()) }
 }
 
 pub inline fn Trip.tick(edit self, command: Command) {
+  // One robot drives at the commanded velocity, and the other at the shaper's.
+  claim @shaper.commands == old @shaper.commands + [command]
+  claim @raw.velocity.east == fine * command.east and @raw.velocity.north == fine * command.north
+  claim @shaped.velocity.east == shaper.convolution(@shaper.impulses, @shaper.commands, :east)
+  claim @shaped.velocity.north == shaper.convolution(@shaper.impulses, @shaper.commands, :north)
+
+  // Each robot moves by its velocity.
+  claim @raw.position == (old @raw.position).after_tick(@raw.velocity)
+  claim @shaped.position == (old @shaped.position).after_tick(@shaped.velocity)
+
+  proof shaper.nothing_is_dropped(@shaper.impulses, @shaper.commands, command, :east)
+  proof shaper.nothing_is_dropped(@shaper.impulses, @shaper.commands, command, :north)
   @raw.drive(command.velocity(), @ticks)
   @shaped.drive(@shaper.shape(command), @ticks)
   @ticks += 1
@@ -63,6 +86,9 @@ pub inline fn Trip.tick(edit self, command: Command) {
 // Whether both robots have stopped, with no command left in the shaper. The shaped robot can also
 // stand still between two impulses, so its own velocity doesn't tell.
 pub fn Trip.is_at_rest(self) -> Bool {
+  claim if result { @shaped.position == @raw.position }
+
+  proof shaper.backlog_drains(@shaper.impulses, @shaper.commands)
   not @raw.is_moving() and @ticks > @raw.travel_ticks + @shaper.impulses.span()
 }
 
@@ -74,6 +100,8 @@ pub fn Trip.is_over(self) -> Bool {
 // Makes the moves, and then lets go of the joystick until the trip is over. Calls `watch` after
 // each tick.
 pub inline fn Trip.run<E>(edit self, moves: [Move], watch: fn(Trip) fails E) {
+  claim if succeeds { @shaped.position == @raw.position }
+
   for move in moves {
     for _ in 0..move.ticks {
       @tick(move.command)
