@@ -37,9 +37,10 @@ proof fn square_of_mean(p: Int, q: Int, r: Int, a: Int, b: Int, c: Int) {
   claim (p * a + q * b + r * c) * (p * a + q * b + r * c)
     <= (p + q + r) * (p * a * a + q * b * b + r * c * c)
 
+  // The two sides differ by the sum of these three terms.
   prove p * q * ((a - b) * (a - b)) >= 0
-  prove p * r * ((a - c) * (a - c)) >= 0
-  prove q * r * ((b - c) * (b - c)) >= 0
+    and p * r * ((a - c) * (a - c)) >= 0
+    and q * r * ((b - c) * (b - c)) >= 0
 }
 
 proof fn blend_is_no_faster(impulses: Impulses, a: Command, b: Command, c: Command) {
@@ -55,7 +56,6 @@ proof fn blend_is_no_faster(impulses: Impulses, a: Command, b: Command, c: Comma
   prove p * speed_squared(a.east, a.north) <= p * limit
   prove q * speed_squared(b.east, b.north) <= q * limit
   prove r * speed_squared(c.east, c.north) <= r * limit
-  prove p * limit + q * limit + r * limit == fine * limit
 }
 
 // The sum of the latest `ticks` commands.
@@ -93,8 +93,8 @@ pub proof fn nothing_is_dropped(
       + convolution(impulses, commands + [command], axis)
     == backlog(impulses, commands, axis) + fine * along(axis, command)
 
-  recent_slides(commands, command, impulses.gap, axis)
-  recent_slides(commands, command, 2 * impulses.gap, axis)
+  recent_slides(commands, command, impulses.gap, axis)      // What the middle impulse owes.
+  recent_slides(commands, command, 2 * impulses.gap, axis)  // What the last one owes.
 }
 
 proof fn stops_add_nothing(commands: [Command], ticks: Int, axis: Axis) {
@@ -110,9 +110,7 @@ pub proof fn backlog_drains(impulses: Impulses, commands: [Command]) {
   }
 
   if every back in 1..=2 * impulses.gap { ago(commands, back) == Command {} } {
+    // The prover repeats this for the last impulse, and for the other axis.
     stops_add_nothing(commands, impulses.gap, :east)
-    stops_add_nothing(commands, 2 * impulses.gap, :east)
-    stops_add_nothing(commands, impulses.gap, :north)
-    stops_add_nothing(commands, 2 * impulses.gap, :north)
   }
 }

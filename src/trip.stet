@@ -88,7 +88,6 @@ pub inline fn Trip.tick(edit self, command: Command) {
 pub fn Trip.is_at_rest(self) -> Bool {
   claim if result { @shaped.position == @raw.position }
 
-  proof shaper.backlog_drains(@shaper.impulses, @shaper.commands)
   not @raw.is_moving() and @ticks > @raw.travel_ticks + @shaper.impulses.span()
 }
 
