@@ -22,7 +22,7 @@ pub const stop = Command {}
 // The joystick, held still for a while.
 pub data Move { command: Command, ticks: Size }
 
-// A sum of Velocities, one for each tick, from the room's southwest corner.
+// A sum of Velocities, one for each tick.
 pub data Position { east: Int = 0, north: Int = 0 }
 
 // How many of a Position's units make a millimeter.

@@ -20,9 +20,9 @@ fn distance(units: Int, ahead: Str, behind: Str) -> Text {
   "{meters.to_fixed(2)} m {if units < 0 { behind } else { ahead }}"
 }
 
-fn displacement(from: Position, to: Position) -> Text {
-  east = distance(to.east - from.east, "east", "west")
-  north = distance(to.north - from.north, "north", "south")
+fn displacement(to: Position) -> Text {
+  east = distance(to.east, "east", "west")
+  north = distance(to.north, "north", "south")
   "{east} and {north}"
 }
 
@@ -44,10 +44,11 @@ fn robot_row(name: Str, robot: Robot) -> Text {
   row(name, seconds(robot.travel_ticks), milliliters(robot.soup.lost), slosh)
 }
 
-pub fn describe_trip(title: Str, start: Position, trip: Trip) -> Text {
+// The trip has to have started at the origin.
+pub fn describe_trip(title: Str, trip: Trip) -> Text {
   proved require trip.shaped.position == trip.raw.position
 
-  "\n{title}: both robots stop {displacement(start, trip.raw.position)}\n"
+  "\n{title}: both robots stop {displacement(trip.raw.position)}\n"
     + row("", "travel time", "soup lost", "slosh left")
     + robot_row("raw", trip.raw)
     + robot_row("shaped", trip.shaped)

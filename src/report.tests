@@ -4,8 +4,7 @@ test "a drop of soup isn't reported as none" {
 }
 
 test "a displacement names its directions" {
-  from = Position { east: 1000 * millimeter }
-  to = Position { east: -500 * millimeter, north: 250 * millimeter }
-  expect displacement(from, to) == "1.50 m west and 0.25 m north"
-  expect displacement(to, from) == "1.50 m east and 0.25 m south"
+  (far, near) = (1500 * millimeter, 250 * millimeter)
+  expect displacement(Position { east: -far, north: near }) == "1.50 m west and 0.25 m north"
+  expect displacement(Position { east: far, north: -near }) == "1.50 m east and 0.25 m south"
 }

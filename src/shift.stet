@@ -28,7 +28,7 @@ pub fn Shift.run(edit self, label: Str?, moves: [Move], print: fn([u8]) fails io
       var waves = Chart(@setup, moves)
       trip.run(moves, now => waves.watch(now))
       title = if label is some(text) { "Trip {number}, {text}" } else { "Trip {number}" }
-      print(report.describe_trip(title, Position {}, trip) + waves.finish(trip))
+      print(report.describe_trip(title, trip) + waves.finish(trip))
     }
     :totals => trip.run(moves, _ => {})
     :ticks => trip.run(moves, now => print(report.csv_row(number, now)))
