@@ -2,7 +2,8 @@
 
 ## Open questions
 - SPEC.md calls the soup a linear oscillator, but doesn't say what a spill does to it. Here a spill
-  lowers the soup, and changes neither the wave nor its period.
+  lowers the soup, and changes neither the wave nor its period. So rough raw driving can raise a
+  wave that's taller than the soup is deep, and empty the bowl.
 
 ## Rules that must always hold
 1. The shaped robot and the raw one come to rest at exactly the same spot.
@@ -13,3 +14,19 @@
    that the same change of speed raises without it.
 5. Soup spills whenever it tops the rim and never otherwise, and no more is lost than was served.
 6. Millions of ticks run in seconds, and the shaper needs no more memory for a longer trip.
+
+## Other rules
+- A robot takes up a new velocity at once, with no limit on its acceleration.
+- Each trip starts with full, still bowls. Soup that spills after the stop counts toward the trip.
+- Travel time runs from the start of a trip to that robot's last stop, so a wait before a move counts
+  and one at the end doesn't. "Slosh left" is the size of the wave at that stop.
+- An empty bowl shows "no soup" and no waves. The CSV still gives its oscillator's height.
+- Soup lost is rounded up to 0.1 mL, so a spill never shows as none.
+- `drive` runs on an open floor, with no tables or walls. `play` and `tour` are in the dining room.
+- `drive` reports each trip as it ends, skips one with no lines, and stops at the first bad line.
+- A typed trip can last up to about 37 years, which is what the exact odometer holds at top speed.
+- `tour` drives each leg at 25 to 90 cm/s, and waits up to half a second at each corner.
+- In `play`, a bumper releases the joystick when the raw robot comes within 30 cm of anything. A
+  table is served once both robots have stopped within 45 cm of it and no more can spill.
+- `play` pauses while the terminal is too small. Quitting prints the totals, with the trip under way.
+- The exit code is 1 for a bad line, and 2 for a bad option, an unreadable file or no terminal.
