@@ -82,18 +82,3 @@ pub fn Totals.describe(self) -> Text {
     + @raw.row("raw")
     + @shaped.row("shaped")
 }
-
-// Velocities are in mm/s, waves in mm, and the soup lost so far in microliters.
-pub const csv_header = "trip,tick,raw_east,raw_north,raw_wave,raw_lost,"
-  + "shaped_east,shaped_north,shaped_wave,shaped_lost\n"
-
-// A Velocity's unit is a power of two, so these floats hold it exactly.
-fn csv_fields(robot: Robot) -> Text {
-  east = F64(robot.velocity.east) / F64(motion.fine)
-  north = F64(robot.velocity.north) / F64(motion.fine)
-  "{east},{north},{robot.soup.crest().to_fixed(3)},{robot.soup.lost}"
-}
-
-pub fn csv_row(trip_number: Int, trip: Trip) -> Text {
-  "{trip_number},{trip.ticks},{csv_fields(trip.raw)},{csv_fields(trip.shaped)}\n"
-}

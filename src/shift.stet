@@ -2,18 +2,23 @@
 import io
 import ./chart { Chart }
 import ./motion { Move, Position }
+import ./page { Page }
 import ./report { Totals }
+import ./tick_rows { TickRows }
 import ./trip { Setup, Trip }
 
 pub type Detail = trips | totals | ticks
 
-pub type Shift { setup: Setup, detail: Detail, totals: Totals = Totals {} }
+// Rows are printed once there are this many bytes of them.
+const page_size = 1 << 16
+
+pub type Shift { setup: Setup, detail: Detail, totals: Totals = Totals {}, page: Page = Page() }
 
 pub fn Shift.begin(setup: Setup, detail: Detail, print: fn([u8]) fails io.Error) -> Shift {
   print(match detail {
     :trips => report.describe_setup(setup) + chart.legend
     :totals => report.describe_setup(setup)
-    :ticks => report.csv_header
+    :ticks => tick_rows.header
   })
 
   Shift { setup, detail }
@@ -31,10 +36,23 @@ pub fn Shift.run(edit self, label: Str?, moves: [Move], print: fn([u8]) fails io
       print(report.describe_trip(title, trip) + waves.finish(trip))
     }
     :totals => trip.run(moves, _ => {})
-    :ticks => trip.run(moves, now => print(report.csv_row(number, now)))
+    :ticks => {
+      var rows = TickRows(number)
+      trip.run(moves, now => {
+        rows.write(edit @page, now)
+        if @page.size >= page_size { @print_page(print) }
+      })
+
+      @print_page(print)
+    }
   }
 
   @totals.add(trip)
+}
+
+fn Shift.print_page(edit self, print: fn([u8]) fails io.Error) {
+  print(@page.text())
+  @page.clear()
 }
 
 pub fn Shift.end(self, print: fn([u8]) fails io.Error) {
