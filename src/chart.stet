@@ -3,18 +3,28 @@ import ./bowl { Soup }
 import ./motion { Move, ticks_per_second }
 import ./trip { Setup, Trip }
 
-pub const spill_mark = '!'
-const empty_mark = '·'
+// A bar is a wave's height in eighths of the rim's, or one of the two marks.
+pub type Bar = u8 where it <= empty_mark
+
+pub const spill_mark = 9
+pub const empty_mark = 10
 
 // From empty to full, in eighths.
 pub const blocks: [Char; 9] = [' ', '▁', '▂', '▃', '▄', '▅', '▆', '▇', '█']
 
+pub fn symbol(bar: Bar) -> Char {
+  if bar == spill_mark { '!' } else if bar == empty_mark { '·' } else { blocks[bar] }
+}
+
 pub const legend = "In the charts, █ is a wave up to the rim, ! a spill and · an empty bowl.\n"
 
-const max_bars = 68
+pub const max_bars = 68
+
+// A finished row of bars. Those past `size` are 0.
+pub data Bars { all: [Bar; max_bars] = [0; max_bars], size: u8 = 0 }
 
 // One robot's bars, and what its soup has done since the last of them.
-pub type Strip { pub readonly bars: List<Char> = [], peak: F64 = 0.0, lost_before: Int = 0 }
+pub type Strip { pub readonly bars: List<Bar> = [], peak: F64 = 0.0, lost_before: Int = 0 }
 
 pub fn Strip.new() -> Strip { Strip {} }
 
@@ -26,7 +36,7 @@ pub inline fn Strip.watch(edit self, soup: Soup) {
 // A full bar is a wave that would reach the rim of a fresh bowl.
 pub fn Strip.end_bar(edit self, soup: Soup) {
   eighths = (8.0 * @peak / soup.bowl.rim).round().to_int_clamped(0, 8)
-  bar = if soup.is_gone() { empty_mark } else { blocks[eighths] }
+  bar = if soup.is_gone() { empty_mark } else { u8(eighths) }
   @bars.push(if soup.lost > @lost_before { spill_mark } else { bar })
   (@peak, @lost_before) = (0.0, soup.lost)
 }
@@ -37,7 +47,11 @@ pub fn Strip.scroll(edit self, soup: Soup) {
   if @bars.size > max_bars { _ = @bars.remove(0) }
 }
 
-fn Strip.text(self) -> Text { @bars.map(bar => "{bar}").join("") }
+fn Strip.finish(self) -> Bars {
+  var bars = Bars { size: u8(@bars.size) }
+  bars.all[..@bars.size].copy_from(@bars)
+  bars
+}
 
 // Covers a trip's moves, the shaper's delay and a second more, to show what's left of the slosh.
 pub type Chart {
@@ -65,13 +79,14 @@ pub inline fn Chart.watch(edit self, trip: Trip) {
 
 fn Chart.is_full(self) -> Bool { @raw.bars.size == @bar_count }
 
-// A calm trip is over before its chart is full, so this watches a copy of it stand still.
-pub fn Chart.finish(edit self, trip: Trip) -> Text {
+// A calm trip is over before its chart is full, so this watches a copy of it stand still. It
+// returns the raw robot's bars, and then the shaped one's.
+pub fn Chart.finish(edit self, trip: Trip) -> (Bars, Bars) {
   var later = copy trip
   while not @is_full() {
     later.tick(motion.stop)
     @watch(later)
   }
 
-  "  raw    |{@raw.text()}|\n  shaped |{@shaped.text()}|\n"
+  (@raw.finish(), @shaped.finish())
 }

@@ -1,8 +1,11 @@
+import ./plain
+
 fn rows(speed: motion.CommandPart, ticks: Size) -> List<Text> {
   moves = [Move { command: motion.Command { east: speed }, ticks }]
   var trip = Trip(Setup {}, motion.Position {}), chart = Chart(Setup {}, moves)
   trip.run(moves, now => chart.watch(now))
-  chart.finish(trip).lines().map(line => Text(line))
+  (raw, shaped) = chart.finish(trip)
+  plain.chart_rows(raw, shaped).lines().map(line => Text(line))
 }
 
 test "the shaped wave is two humps, and the raw one spills" {

@@ -2,6 +2,7 @@
 import random { Rng }
 import ./chart { Strip }
 import ./motion { Command, Heading, Speed, millimeter, top_speed }
+import ./outcome { Outcome }
 import ./report { Totals }
 import ./room { Point, Table }
 import ./tour
@@ -81,7 +82,7 @@ pub fn Game.tick(edit self) {
 pub fn Game.is_at_table(self) -> Bool { room.can_serve(@order, @trip.raw.position) }
 
 fn Game.serve(edit self) {
-  @totals.add(@trip)
+  @totals.add(Outcome.of(@trip))
   @served = @order
   @order = tour.next_table(edit @rng, @served)
 }
@@ -97,7 +98,7 @@ pub fn Game.final_totals(self) -> Totals {
   if @served is none and @trip.ticks > 0 {
     var last = copy @trip
     last.run([], _ => {})
-    totals.add(last)
+    totals.add(Outcome.of(last))
   }
 
   totals

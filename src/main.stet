@@ -68,7 +68,7 @@ fn serve_tables(setup: Setup, options: TourOptions) {
     var shift = Shift.begin(setup, options.print, print), tour = Tour(options.seed)
     for _ in 0..options.trips {
       delivery = tour.next_delivery()
-      shift.run(delivery.label(), delivery.moves, print)
+      shift.run(delivery.route, delivery.moves, print)
     }
 
     shift.end(print)

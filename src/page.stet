@@ -38,10 +38,32 @@ pub inline fn Page.put(edit self, text: [u8]) {
   @size += text.size
 }
 
+// Writes `count` spaces, or none if that's negative.
+pub inline fn Page.put_spaces(edit self, count: Int) {
+  require count <= 16
+
+  @bytes[@size..@size + 16].fill(' ')
+  @size += max(count, 0)
+}
+
 pub inline fn Page.put_piece<n>(edit self, piece: Piece<n>) {
   @bytes[@size..@size + n].copy_from(piece.bytes)
   @size += piece.size
 }
+
+// Writes `piece(0)`, `piece(1)` and so on.
+pub inline fn Page.put_pieces<n>(edit self, count: Size, piece: fn(Int) -> Piece<n>) {
+  var end = @size
+  for at in 0..count {
+    next = piece(at)
+    @bytes[end..end + n].copy_from(next.bytes)
+    end += next.size
+  }
+
+  @size = end
+}
+
+pub inline fn Page.take_back(edit self, count: Size) { @size -= count }
 
 // Writes the last `count` of a number's three digits.
 inline fn Page.put_digits(edit self, number: Int, count: Int) {
@@ -66,6 +88,20 @@ pub inline fn Page.put_number(edit self, number: Size) {
   } else {
     @put("{number}")
   }
+}
+
+pub inline fn Page.put_with_commas(edit self, number: Size) {
+  if number < 1000 { @put_small(number) } else { @put_thousands(number) }
+}
+
+fn Page.put_thousands(edit self, number: Size) {
+  @put_with_commas(number / 1000)
+  @put_byte(',')
+  @put_digits(number % 1000, 3)
+}
+
+pub inline fn digit_count(number: Size) -> Int {
+  if number < 1000 { Int(triples[number] >> 24) } else { u64(number).ilog10() + 1 }
 }
 
 // Writes a count of tenths, hundredths or thousandths as a decimal.

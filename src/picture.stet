@@ -123,7 +123,7 @@ fn draw_side(edit frame: Frame, side: Side, robot: Robot, trail: Trail, tally: T
   frame.append("  (on finished trips: {report.milliliters(tally.lost)})", dim)
   for i, bar in trail.waves.bars {
     style = if bar == chart.spill_mark { spill_style } else { soup_style }
-    frame.put(8 + i, row + 1, "{bar}", style)
+    frame.put(8 + i, row + 1, "{chart.symbol(bar)}", style)
   }
 }
 

@@ -1,6 +1,9 @@
 // The plain versions of the code that's been tuned, and trips to compare the two on.
-import ./motion { Command, Move }
-import ./trip { Robot, Trip }
+import ./chart { Bars, Chart }
+import ./motion { Command, Move, Position, millimeter }
+import ./report
+import ./tour { Route }
+import ./trip { Robot, Setup, Trip }
 
 pub data ShortMove { command: Command, ticks: u8 }
 
@@ -16,4 +19,43 @@ fn csv_fields(robot: Robot) -> Text {
 
 pub fn csv_row(trip_number: Int, trip: Trip) -> Text {
   "{trip_number},{trip.ticks},{csv_fields(trip.raw)},{csv_fields(trip.shaped)}\n"
+}
+
+fn distance(units: Int, ahead: Str, behind: Str) -> Text {
+  meters = (F64(units) / F64(1000 * millimeter)).abs()
+  "{meters.to_fixed(2)} m {if units < 0 { behind } else { ahead }}"
+}
+
+pub fn displacement(to: Position) -> Text {
+  east = distance(to.east, "east", "west")
+  north = distance(to.north, "north", "south")
+  "{east} and {north}"
+}
+
+fn robot_row(name: Str, robot: Robot) -> Text {
+  slosh = if robot.soup.is_gone() { "no soup" } else { "{robot.slosh_left.to_fixed(2)} mm" }
+  report.row(name, report.seconds(robot.travel_ticks), report.milliliters(robot.soup.lost), slosh)
+}
+
+fn symbols(bars: Bars) -> Text { Text.from_chars(bars.all[..bars.size].map(chart.symbol)) }
+
+pub fn chart_rows(raw: Bars, shaped: Bars) -> Text {
+  "  raw    |{symbols(raw)}|\n  shaped |{symbols(shaped)}|\n"
+}
+
+fn title(number: Int, route: Route?) -> Text {
+  Route { from, to } = route else return "Trip {number}"
+  start = if from is some(served) { "table {served}" } else { "kitchen" }
+  "Trip {number}, {start} to table {to}"
+}
+
+pub fn trip_report(setup: Setup, number: Int, route: Route?, moves: [Move]) -> Text {
+  var trip = Trip(setup, Position {}), waves = Chart(setup, moves)
+  trip.run(moves, now => waves.watch(now))
+  (raw, shaped) = waves.finish(trip)
+  "\n{title(number, route)}: both robots stop {displacement(trip.raw.position)}\n"
+    + report.row("", "travel time", "soup lost", "slosh left")
+    + robot_row("raw", trip.raw)
+    + robot_row("shaped", trip.shaped)
+    + chart_rows(raw, shaped)
 }

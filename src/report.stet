@@ -1,7 +1,8 @@
-// Puts a trip's results into words.
-import ./motion { Position, millimeter, ticks_per_second }
+// Puts the setup and the totals into words.
+import ./motion { ticks_per_second }
+import ./outcome { Outcome, Score }
 import ./shaper
-import ./trip { Robot, Setup, Trip }
+import ./trip { Setup }
 
 pub fn seconds(ticks: Int) -> Text { "{(F64(ticks) / F64(ticks_per_second)).to_fixed(2)} s" }
 
@@ -15,17 +16,6 @@ fn percent(weight: shaper.Weight) -> Text {
   "{(100.0 * F64(weight) / F64(motion.fine)).to_fixed(1)}%"
 }
 
-fn distance(units: Int, ahead: Str, behind: Str) -> Text {
-  meters = (F64(units) / F64(1000 * millimeter)).abs()
-  "{meters.to_fixed(2)} m {if units < 0 { behind } else { ahead }}"
-}
-
-fn displacement(to: Position) -> Text {
-  east = distance(to.east, "east", "west")
-  north = distance(to.north, "north", "south")
-  "{east} and {north}"
-}
-
 pub fn describe_setup(setup: Setup) -> Text {
   (bowl, impulses) = (setup.bowl, setup.impulses())
   "The {bowl.name} holds {milliliters(bowl.serving())}, {bowl.rim} mm below its rim, "
@@ -35,32 +25,17 @@ pub fn describe_setup(setup: Setup) -> Text {
     + "{percent(impulses.last)} after {seconds(impulses.span())}.\n"
 }
 
-fn row(name: Str, time: Str, lost: Str, last: Str) -> Text {
+pub fn row(name: Str, time: Str, lost: Str, last: Str) -> Text {
   "  {name.pad_end(6)} {time.pad_start(12)} {lost.pad_start(15)} {last.pad_start(11)}\n"
-}
-
-fn robot_row(name: Str, robot: Robot) -> Text {
-  slosh = if robot.soup.is_gone() { "no soup" } else { "{robot.slosh_left.to_fixed(2)} mm" }
-  row(name, seconds(robot.travel_ticks), milliliters(robot.soup.lost), slosh)
-}
-
-// The trip has to have started at the origin.
-pub fn describe_trip(title: Str, trip: Trip) -> Text {
-  proved require trip.shaped.position == trip.raw.position
-
-  "\n{title}: both robots stop {displacement(trip.raw.position)}\n"
-    + row("", "travel time", "soup lost", "slosh left")
-    + robot_row("raw", trip.raw)
-    + robot_row("shaped", trip.shaped)
 }
 
 // One robot's results, added up over its trips.
 pub data Tally { travel_ticks: Int = 0, lost: Int = 0, clean_trips: Int = 0 }
 
-fn Tally.add(edit self, robot: Robot) {
-  @travel_ticks += robot.travel_ticks
-  @lost += robot.soup.lost
-  @clean_trips += Int(robot.soup.lost == 0)
+fn Tally.add(edit self, score: Score) {
+  @travel_ticks += score.travel_ticks
+  @lost += score.lost
+  @clean_trips += Int(score.lost == 0)
 }
 
 fn Tally.row(self, name: Str) -> Text {
@@ -69,11 +44,11 @@ fn Tally.row(self, name: Str) -> Text {
 
 pub data Totals { trips: Int = 0, ticks: Int = 0, raw: Tally = Tally {}, shaped: Tally = Tally {} }
 
-pub fn Totals.add(edit self, trip: Trip) {
+pub fn Totals.add(edit self, outcome: Outcome) {
   @trips += 1
-  @ticks += trip.ticks
-  @raw.add(trip.raw)
-  @shaped.add(trip.shaped)
+  @ticks += outcome.ticks
+  @raw.add(outcome.raw)
+  @shaped.add(outcome.shaped)
 }
 
 pub fn Totals.describe(self) -> Text {

@@ -2,9 +2,3 @@ test "a drop of soup isn't reported as none" {
   expect [0, 1, 100, 101].map(n => milliliters(n)) == ["0.0 mL", "0.1 mL", "0.1 mL", "0.2 mL"]
   expect milliliters(1_234_500) == "1,234.5 mL"
 }
-
-test "a displacement names its directions" {
-  (far, near) = (1500 * millimeter, 250 * millimeter)
-  expect displacement(Position { east: -far, north: near }) == "1.50 m west and 0.25 m north"
-  expect displacement(Position { east: far, north: -near }) == "1.50 m east and 0.25 m south"
-}

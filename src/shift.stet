@@ -1,11 +1,14 @@
 // Runs one trip after another, and prints as much about them as the user asked for.
 import io
-import ./chart { Chart }
+import ./chart
 import ./motion { Move, Position }
+import ./outcome { Outcome }
 import ./page { Page }
 import ./report { Totals }
 import ./tick_rows { TickRows }
+import ./tour { Route }
 import ./trip { Setup, Trip }
+import ./trip_report
 
 pub type Detail = trips | totals | ticks
 
@@ -24,30 +27,24 @@ pub fn Shift.begin(setup: Setup, detail: Detail, print: fn([u8]) fails io.Error)
   Shift { setup, detail }
 }
 
-// `label` says where the trip goes, if that's known.
-pub fn Shift.run(edit self, label: Str?, moves: [Move], print: fn([u8]) fails io.Error) {
+// `route` says where the trip goes, if that's known.
+pub fn Shift.run(edit self, route: Route?, moves: [Move], print: fn([u8]) fails io.Error) {
   number = @totals.trips + 1
-  var trip = Trip(@setup, Position {})
-  match @detail {
-    :trips => {
-      var waves = Chart(@setup, moves)
-      trip.run(moves, now => waves.watch(now))
-      title = if label is some(text) { "Trip {number}, {text}" } else { "Trip {number}" }
-      print(report.describe_trip(title, trip) + waves.finish(trip))
-    }
-    :totals => trip.run(moves, _ => {})
-    :ticks => {
-      var rows = TickRows(number)
-      trip.run(moves, now => {
-        rows.write(edit @page, now)
-        if @page.size >= page_size { @print_page(print) }
-      })
+  if @detail is :ticks {
+    var trip = Trip(@setup, Position {}), rows = TickRows(number)
+    trip.run(moves, now => {
+      rows.write(edit @page, now)
+      if @page.size >= page_size { @print_page(print) }
+    })
 
-      @print_page(print)
-    }
+    @totals.add(Outcome.of(trip))
+  } else {
+    made = outcome.of_moves(@setup, moves, is_charted: @detail is :trips)
+    if @detail is :trips { trip_report.write(edit @page, number, route, made) }
+    @totals.add(made)
   }
 
-  @totals.add(trip)
+  @print_page(print)
 }
 
 fn Shift.print_page(edit self, print: fn([u8]) fails io.Error) {

@@ -9,11 +9,8 @@ pub fn next_table(edit rng: Rng, served: Table?) -> Table {
 }
 
 // `from` is none for the kitchen.
-pub data Delivery { from: Table?, to: Table, moves: List<Move> }
-
-pub fn Delivery.label(self) -> Text {
-  if @from is some(number) { "table {number} to table {@to}" } else { "kitchen to table {@to}" }
-}
+pub data Route { from: Table?, to: Table }
+pub data Delivery { route: Route, moves: List<Move> }
 
 pub type Tour { rng: Rng, served: Table? = none }
 
@@ -35,7 +32,7 @@ pub fn Tour.next_delivery(edit self) -> Delivery {
     moves.extend(cover(heading, distance, 10 * @rng.between(25, 90)))
   }
 
-  Delivery { from, to, moves }
+  Delivery { route: Route { from, to }, moves }
 }
 
 // Returns each straight stretch's heading and length.

@@ -4,7 +4,7 @@ test "both robots miss the furniture, and stop just at the table" (seed: Int, se
   var tour = Tour(seed), position = room.kitchen.position()
   for _ in 0..5 {
     delivery = tour.next_delivery()
-    expect delivery.from != delivery.to
+    expect delivery.route.from != delivery.route.to
 
     var trip = Trip(setup, position)
     trip.run(delivery.moves, now => {
@@ -12,12 +12,12 @@ test "both robots miss the furniture, and stop just at the table" (seed: Int, se
     })
 
     position = trip.shaped.position
-    expect position == room.spot_for(delivery.to).position()
+    expect position == room.spot_for(delivery.route.to).position()
   }
 }
 
 test "a tour visits every table" {
   var tour = Tour(1), visited = Set<Int>()
-  for _ in 0..100 { visited.add(tour.next_delivery().to) }
+  for _ in 0..100 { visited.add(tour.next_delivery().route.to) }
   expect visited.size == 6
 }

@@ -1,0 +1,103 @@
+// Writes the report on one trip. Its columns line up with those of the totals.
+import arrays
+import ./chart { Bars }
+import ./motion { Position, millimeter, ticks_per_second }
+import ./outcome { Outcome, Score }
+import ./page { Page, Piece, digit_count, fixed_units }
+import ./report
+import ./tour { Route }
+
+// This is more than any report takes, with what's scribbled after it.
+const max_report_size = 1024
+
+const headings: Piece<64> = Piece("\n" + report.row("", "travel time", "soup lost", "slosh left"))
+
+// Ticks are written as hundredths of a second.
+claim ticks_per_second == 100
+
+// The trip has to have started at the origin. `route` says where it went, if that's known.
+pub fn write(edit page: Page, number: Size, route: Route?, outcome: Outcome) {
+  page.make_room(max_report_size)
+  page.put("\nTrip ")
+  page.put_number(number)
+  if route is some(known) { put_route(edit page, known) }
+  page.put(": both robots stop ")
+  put_displacement(edit page, outcome.position)
+  page.put_piece(headings)
+  page.put("  raw    ")
+  put_score(edit page, outcome.raw)
+  page.put("\n  shaped ")
+  put_score(edit page, outcome.shaped)
+  page.put("\n  raw    |")
+  put_bars(edit page, outcome.raw_bars)
+  page.put("|\n  shaped |")
+  put_bars(edit page, outcome.shaped_bars)
+  page.put("|\n")
+}
+
+inline fn put_route(edit page: Page, route: Route) {
+  if route.from is some(number) {
+    page.put(", table ")
+    page.put_number(number)
+  } else {
+    page.put(", kitchen")
+  }
+
+  page.put(" to table ")
+  page.put_number(route.to)
+}
+
+const east_or_west: [Piece<16>; 2] = [Piece(" m east and "), Piece(" m west and ")]
+const north_or_south: [Piece<16>; 2] = [Piece(" m north"), Piece(" m south")]
+
+inline fn put_displacement(edit page: Page, to: Position) {
+  put_distance(edit page, to.east, east_or_west)
+  put_distance(edit page, to.north, north_or_south)
+}
+
+inline fn put_distance(edit page: Page, units: Int, directions: [Piece<16>; 2]) {
+  page.put_decimal(fixed_units((F64(units) / F64(1000 * millimeter)).abs(), 2), 2)
+  page.put_piece(directions[Int(units < 0)])
+}
+
+inline fn put_score(edit page: Page, score: Score) {
+  put_hundredths(edit page, score.travel_ticks, 10)
+  page.put(" s ")
+
+  // This rounds up, so that a few drops never show as nothing.
+  tenths = score.lost.ceil_div(100)
+  digits = digit_count(tenths / 10)
+  page.put_spaces(10 - digits - (digits - 1) / 3)
+  page.put_with_commas(tenths / 10)
+  page.put_byte('.')
+  page.put_number(tenths % 10)
+  page.put(" mL ")
+
+  if score.slosh_left is some(slosh) {
+    put_hundredths(edit page, slosh, 8)
+    page.put(" mm")
+  } else {
+    page.put("    no soup")
+  }
+}
+
+inline fn put_hundredths(edit page: Page, hundredths: Size, width: Int) {
+  page.put_spaces(width - 3 - digit_count(hundredths / 100))
+  page.put_decimal(hundredths, 2)
+}
+
+const bar_kinds = chart.empty_mark + 1
+
+// The text of each pair of bars.
+const pairs: [Piece<8>; bar_kinds * bar_kinds] = arrays.filled_by(both => {
+  Piece("{chart.symbol(u8(both / bar_kinds))}{chart.symbol(u8(both % bar_kinds))}")
+})
+
+// It writes the whole row, and takes back the spaces that are past its end.
+inline fn put_bars(edit page: Page, bars: Bars) {
+  page.put_pieces(chart.max_bars / 2, at => {
+    pairs[Int(bars.all[2 * at]) * bar_kinds + bars.all[2 * at + 1]]
+  })
+
+  page.take_back(chart.max_bars - bars.size)
+}
