@@ -4,10 +4,11 @@ import io
 import screen_io { ScreenIo }
 import terminal
 import extra/term_ui as ui
+import ./batch { Batch }
 import ./bowl { Bowl }
 import ./game { Game }
+import ./intake { BadLine, Intake }
 import ./report
-import ./script
 import ./shift { Detail, Shift }
 import ./tour { Tour }
 import ./trip { Setup, Tuning }
@@ -43,36 +44,31 @@ Options is cli.Cli {
 DriveOptions is cli.Cli { print as "--print" }
 TourOptions is cli.Cli { print as "--print" }
 
-type BadLine { number: Int, problem: script.Problem }
 type NoScreen { reason: LogLine }
 
 // Each trip is reported as soon as it's been typed.
 fn drive(setup: Setup, file: cli.File?, options: DriveOptions) {
-  io.with_stdout(print => {
-    input = io.reader_or_stdin(file?.path())
-    var shift = Shift.begin(setup, options.print, print)
-    var reader = script.Reader(), number = 0
-    input.each_line(line => {
-      number += 1
-      ended = reader.add_line(line) catch problem { fail BadLine { number, problem } }
-      if ended is some(moves) { shift.run(none, moves, print) }
-    })
-
-    if reader.end_trip() is some(moves) { shift.run(none, moves, print) }
-    shift.end(print)
-  })
+  intake = Intake(io.reader_or_stdin(file?.path()), options.print)
+  shift = Shift { setup, detail: options.print }
+  shift.begin()
+  shift.run(intake, Intake.next)
 }
 
 fn serve_tables(setup: Setup, options: TourOptions) {
-  io.with_stdout(print => {
-    var shift = Shift.begin(setup, options.print, print), tour = Tour(options.seed)
-    for _ in 0..options.trips {
-      delivery = tour.next_delivery()
-      shift.run(delivery.route, delivery.moves, print)
-    }
+  shift = Shift { setup, detail: options.print }
+  shift.begin()
+  shift.run(Orders { tour: Tour(options.seed) }, (edit orders) => orders.next(options))
+}
 
-    shift.end(print)
-  })
+type Orders { tour: Tour, batch: Batch = Batch() }
+
+fn Orders.next(edit self, options: TourOptions) -> Batch? {
+  while @batch.earlier + @batch.trips() < options.trips and not options.print.is_full(@batch) {
+    route = @tour.next_delivery(move => @batch.add_move(move))
+    @batch.end_trip(route)
+  }
+
+  @batch.take_trips()
 }
 
 fn play(setup: Setup) {

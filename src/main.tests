@@ -49,6 +49,53 @@ test "a trip is reported before the input ends" with scenarios {
   })
 }
 
+test "a bad line is reported before the input ends, after the trips before it" with scenarios {
+  with_tool(() => {
+    process = start_command("drive")
+    process.type_text("east 1\nserve\nwest 1\nwest\n")
+    expect process.wait_for_exit(1s) == 1
+    expect process.stdout().contains("Trip 1") and not process.stdout().contains("Trip 2")
+  })
+}
+
+test "lines may come in pieces, with a byte-order mark and CR LF" with scenarios {
+  with_tool(() => {
+    process = start_command("drive")
+    for piece in ["\u{feff}ea", "st 3\r", "\nnorth 1.5 40\r\nser", "ve\r\nwest 1 2", "0\r"] {
+      process.type_text(piece)
+      _ = tasks.sleep(1s)
+    }
+
+    process.close_input()
+    expect process.wait_for_exit(1s) == 0
+    expect process.stdout() == run_command("drive moves").stdout
+  })
+}
+
+test "trips are numbered in order across batches, and so are lines" with scenarios {
+  with_tool(() => {
+    result = run_command("drive", input: "wait 0\nserve\n".repeat(1100) + "oops")
+    titles = result.stdout.lines().filter_map(line => line.strip_prefix("Trip ")?.cut(':').0)
+    expect titles.map(title => title.to_int()) == List.filled_by(1100, index => some(index + 1))
+    expect result.exit_code == 1 and result.stderr.starts_with("soup: line 2201: ")
+  })
+}
+
+test "a long trip's rows are printed in their turn" with scenarios {
+  with_tool(() => {
+    csv = run_command(
+      "drive --print ticks",
+      input: "wait 30\nserve\nwait 200\nserve\nwait 1",
+    ).stdout
+    var expected = ""
+    for index, ticks in [3000, 20_000, 100] {
+      for tick in 1..=ticks { expected.add("{index + 1},{tick},0,0,0.000,0,0,0,0.000,0\n") }
+    }
+
+    expect csv.cut('\n').1 == expected
+  })
+}
+
 test "the bowl and the tuning set the shaper's timing" with scenarios {
   with_tool(() => {
     expect run_command("drive --bowl cup").stdout.contains("after 0.16 s, 22.7% after 0.32 s")

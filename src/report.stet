@@ -38,6 +38,12 @@ fn Tally.add(edit self, score: Score) {
   @clean_trips += Int(score.lost == 0)
 }
 
+fn Tally.add_all(edit self, more: Tally) {
+  @travel_ticks += more.travel_ticks
+  @lost += more.lost
+  @clean_trips += more.clean_trips
+}
+
 fn Tally.row(self, name: Str) -> Text {
   row(name, seconds(@travel_ticks), milliliters(@lost), @clean_trips.with_commas())
 }
@@ -49,6 +55,13 @@ pub fn Totals.add(edit self, outcome: Outcome) {
   @ticks += outcome.ticks
   @raw.add(outcome.raw)
   @shaped.add(outcome.shaped)
+}
+
+pub fn Totals.add_all(edit self, more: Totals) {
+  @trips += more.trips
+  @ticks += more.ticks
+  @raw.add_all(more.raw)
+  @shaped.add_all(more.shaped)
 }
 
 pub fn Totals.describe(self) -> Text {

@@ -5,6 +5,7 @@
 //   serve
 //
 // `serve` ends a trip, and so does the end of the input. A # begins a comment.
+import ./batch { Batch }
 import ./motion { Heading, Move, Speed, fine, ticks_per_second, top_speed }
 
 // A trip that's any longer, at top speed, would overflow a Position. This is about 37 years.
@@ -65,26 +66,52 @@ fn parse_move(name: Str, arguments: [Str]) -> Move {
 }
 
 // Gathers lines into trips.
-pub type Reader { moves: List<Move> = [], ticks: Size = 0 }
+pub type Reader {
+  pub readonly batch: Batch = Batch(),
+  // How many good lines it has read.
+  pub readonly lines: Size = 0,
+  // How long the unfinished trip is.
+  ticks: Size = 0,
+}
 
 pub fn Reader.new() -> Reader { Reader {} }
 
-// Returns a trip's moves, if this line ends one.
-pub fn Reader.add_line(edit self, line: [u8]) -> List<Move>? {
-  match parse_line(line) {
-    :blank => none
+// Reads the whole lines at the start of `text`, and returns their size. It stops after a `serve`.
+pub fn Reader.add_lines(edit self, text: [u8]) -> Size {
+  var at: Size = 0
+  while text[at..].find('\n') is some(size) {
+    line = parse_line(text[at..at + size])
+    @add(line)
+    at += size + 1
+    if line is :serve { break }
+  }
+
+  at
+}
+
+// Reads what comes after the last line's end, and ends the last trip.
+pub fn Reader.finish(edit self, rest: [u8]) {
+  @add(parse_line(rest))
+  @end_trip()
+}
+
+inline fn Reader.add(edit self, line: Line) {
+  match line {
+    :blank => {}
     :serve => @end_trip()
     :move(move) => {
       if move.ticks > max_trip_ticks - @ticks { fail Problem.too_long }
       @ticks += move.ticks
-      @moves.push(move)
-      none
+      @batch.add_move(move)
     }
   }
+
+  @lines += 1
 }
 
-// Returns the moves since the last trip, unless there are none.
-pub fn Reader.end_trip(edit self) -> List<Move>? {
+fn Reader.end_trip(edit self) {
   @ticks = 0
-  if @moves.is_empty() { none } else { replace(edit @moves, []) }
+  @batch.end_trip()
 }
+
+pub fn Reader.take_trips(edit self) -> Batch? { @batch.take_trips() }

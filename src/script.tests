@@ -1,11 +1,8 @@
 fn trips_in(text: [u8]) -> List<List<Move>> {
-  var reader = Reader(), trips = List<List<Move>>()
-  for line in text.split('\n') {
-    if reader.add_line(line) is some(moves) { trips.push(moves) }
-  }
-
-  if reader.end_trip() is some(moves) { trips.push(moves) }
-  trips
+  var reader = Reader(), at: Size = 0
+  while text[at..].has('\n') { at += reader.add_lines(text[at..]) }
+  reader.finish(text[at..])
+  List.filled_by(reader.batch.trips(), trip => reader.batch.moves_of(trip).list())
 }
 
 fn move(east: motion.CommandPart, north: motion.CommandPart, ticks: Size) -> Move {

@@ -1,57 +1,123 @@
-// Runs one trip after another, and prints as much about them as the user asked for.
+// Runs batches of trips on all cores, and prints as much about them as the user asked for.
+import cores
 import io
+import ./batch { Batch }
 import ./chart
-import ./motion { Move, Position }
-import ./outcome { Outcome }
+import ./motion { Position }
+import ./outcome
 import ./page { Page }
 import ./report { Totals }
 import ./tick_rows { TickRows }
-import ./tour { Route }
 import ./trip { Setup, Trip }
 import ./trip_report
 
 pub type Detail = trips | totals | ticks
 
-// Rows are printed once there are this many bytes of them.
+// Larger batches are quicker, and smaller ones take less memory.
+const batch_trips = 512
+const batch_moves = 1 << 16
+const batch_rows = 2048
+
+// A batch with more rows than this is printed as it runs, so that they needn't fit in memory.
+const max_held_rows = 1 << 14
+
 const page_size = 1 << 16
 
-pub type Shift { setup: Setup, detail: Detail, totals: Totals = Totals {}, page: Page = Page() }
+// About how many rows of CSV a batch makes. A trip goes on for a while after its moves.
+fn rows_in(batch: Batch) -> Int { batch.ticks + 100 * batch.trips() }
 
-pub fn Shift.begin(setup: Setup, detail: Detail, print: fn([u8]) fails io.Error) -> Shift {
-  print(match detail {
-    :trips => report.describe_setup(setup) + chart.legend
-    :totals => report.describe_setup(setup)
+// Whether a batch has enough work to hand to a core.
+pub fn Detail.is_full(self, batch: Batch) -> Bool {
+  batch.trips() >= batch_trips
+    or (batch.trips() > 0 and batch.move_count() >= batch_moves)
+    or (self is :ticks and rows_in(batch) >= batch_rows)
+}
+
+pub data Shift { setup: Setup, detail: Detail }
+
+// The CSV has no totals, so its work leaves them empty.
+type Work = done(Page, Totals) | too_long_to_hold(Batch)
+
+// Prints the heading, which comes before any input is read.
+pub fn Shift.begin(self) {
+  print(match @detail {
+    :trips => report.describe_setup(@setup) + chart.legend
+    :totals => report.describe_setup(@setup)
     :ticks => tick_rows.header
   })
-
-  Shift { setup, detail }
 }
 
-// `route` says where the trip goes, if that's known.
-pub fn Shift.run(edit self, route: Route?, moves: [Move], print: fn([u8]) fails io.Error) {
-  number = @totals.trips + 1
-  if @detail is :ticks {
-    var trip = Trip(@setup, Position {}), rows = TickRows(number)
-    trip.run(moves, now => {
-      rows.write(edit @page, now)
-      if @page.size >= page_size { @print_page(print) }
-    })
+// Runs the batches that `next` takes from `source`. If that fails, the earlier ones are printed.
+pub inline fn Shift.run<S: Owned, E: Copy>(
+  self,
+  take source: S,
+  next: concurrent fn(edit S) -> Batch? fails E | io.Error,
+) {
+  (totals, _) = cores.fold_stream(
+    source,
+    next,
+    :in_order,
+    Totals {},
+    (take batch) => @work_on(batch),
+    (edit so_far, take work) => so_far.add_all(@deliver(work)),
+  )
 
-    @totals.add(Outcome.of(trip))
-  } else {
-    made = outcome.of_moves(@setup, moves, is_charted: @detail is :trips)
-    if @detail is :trips { trip_report.write(edit @page, number, route, made) }
-    @totals.add(made)
+  if @detail is not :ticks { print(totals.describe()) }
+}
+
+fn Shift.work_on(self, take batch: Batch) -> Work {
+  if @detail is :ticks and rows_in(batch) > max_held_rows { return :too_long_to_hold(batch) }
+  var page = Page()
+  if @detail is :ticks {
+    @write_rows(batch, edit page, (edit _) => {})
+    return :done(page, Totals {})
   }
 
-  @print_page(print)
+  totals = @write_reports(batch, edit page)
+  :done(page, totals)
 }
 
-fn Shift.print_page(edit self, print: fn([u8]) fails io.Error) {
-  print(@page.text())
-  @page.clear()
+fn Shift.deliver(self, work: Work) -> Totals {
+  match work {
+    :done(page, totals) => {
+      print(page.text())
+      totals
+    }
+    :too_long_to_hold(batch) => {
+      var page = Page()
+      @write_rows(batch, edit page, (edit full) => {
+        print(full.text())
+        full.clear()
+      })
+
+      print(page.text())
+      Totals {}
+    }
+  }
 }
 
-pub fn Shift.end(self, print: fn([u8]) fails io.Error) {
-  if @detail is not :ticks { print(@totals.describe()) }
+fn Shift.write_reports(self, batch: Batch, edit page: Page) -> Totals {
+  var totals = Totals {}
+  for index in 0..batch.trips() {
+    made = outcome.of_moves(@setup, batch.moves_of(index), is_charted: @detail is :trips)
+    totals.add(made)
+    if @detail is :trips {
+      trip_report.write(edit page, batch.earlier + index + 1, batch.route_of(index), made)
+    }
+  }
+
+  totals
 }
+
+// Calls `on_full` after each row that leaves the page full.
+fn Shift.write_rows<E>(self, batch: Batch, edit page: Page, on_full: fn(edit Page) fails E) {
+  for index in 0..batch.trips() {
+    var trip = Trip(@setup, Position {}), rows = TickRows(batch.earlier + index + 1)
+    trip.run(batch.moves_of(index), now => {
+      rows.write(edit page, now)
+      if page.size >= page_size { on_full(edit page) }
+    })
+  }
+}
+
+fn print(text: [u8]) { io.with_stdout(add => add(text)) }

@@ -5,44 +5,48 @@ import ./room { Point, Table }
 
 // Picks any table but the one that was just served.
 pub fn next_table(edit rng: Rng, served: Table?) -> Table {
-  rng.choice(room.tables.filter(number => number != served)) else panic("there are other tables")
+  last = served else return 1 + rng.below(room.tables.size)
+  other = 1 + rng.below(room.tables.size - 1)
+  other + Int(other >= last)
 }
 
 // `from` is none for the kitchen.
 pub data Route { from: Table?, to: Table }
-pub data Delivery { route: Route, moves: List<Move> }
 
 pub type Tour { rng: Rng, served: Table? = none }
 
 pub fn Tour.new(seed: Int) -> Tour { Tour { rng: random.new(seed) } }
 
-// The driver keeps to the aisles, picks a pace for each leg and hesitates at each corner.
-pub fn Tour.next_delivery(edit self) -> Delivery {
+// Passes `add` the next trip's moves. The driver keeps to the aisles, picks a pace for each leg and
+// hesitates at each corner.
+pub inline fn Tour.next_delivery(edit self, add: fn(Move)) -> Route {
   from = @served
   to = next_table(edit @rng, from)
   @served = to
 
   start = if from is some(number) { room.spot_for(number) } else { room.kitchen }
-  var moves = List<Move>()
+  var has_set_off = false
   for (heading, distance) in legs(start, room.spot_for(to)) {
-    if not moves.is_empty() {
-      moves.push(Move { command: motion.stop, ticks: @rng.between(0, 50) })
+    if distance == 0 { continue }
+    if has_set_off {
+      add(Move { command: motion.stop, ticks: @rng.between(0, 50) })
     }
 
-    moves.extend(cover(heading, distance, 10 * @rng.between(25, 90)))
+    has_set_off = true
+    for move in cover(heading, distance, 10 * @rng.between(25, 90)) { add(move) }
   }
 
-  Delivery { route: Route { from, to }, moves }
+  Route { from, to }
 }
 
-// Returns each straight stretch's heading and length.
-fn legs(start: Point, end: Point) -> List<(Heading, Int)> {
-  if start.east == end.east { return [leg(end.north - start.north, :north, :south)] }
+// Returns each straight stretch's heading and length, which may be 0.
+fn legs(start: Point, end: Point) -> [(Heading, Int); 3] {
+  turn = if start.east == end.east { end.north } else { room.main_aisle }
   [
-    leg(room.main_aisle - start.north, :north, :south),
+    leg(turn - start.north, :north, :south),
     leg(end.east - start.east, :east, :west),
-    leg(end.north - room.main_aisle, :north, :south),
-  ].filter(((_, distance)) => distance > 0)
+    leg(end.north - turn, :north, :south),
+  ]
 }
 
 fn leg(change: Int, ahead: Heading, behind: Heading) -> (Heading, Int) {

@@ -1,0 +1,48 @@
+// Some consecutive trips, with their moves in one list. It's the work that a core is given.
+import ./motion { Move }
+import ./tour { Route }
+
+pub type Batch {
+  // How many trips came before these.
+  pub readonly earlier: Size = 0,
+  // The moves of the finished trips, and then those of the one that's being added.
+  moves: List<Move> = [],
+  // Where each finished trip's moves end.
+  ends: List<Size> = [],
+  // This is empty if the trips were typed.
+  routes: List<Route> = [],
+  // How long the moves of the finished trips take.
+  pub readonly ticks: Int = 0,
+}
+
+pub fn Batch.new() -> Batch { Batch {} }
+
+pub inline fn Batch.trips(self) -> Size { @ends.size }
+
+pub inline fn Batch.move_count(self) -> Size { @moves.size }
+
+inline fn Batch.start_of(self, trip: Size) -> Size {
+  if trip == 0 { 0 } else { @ends[trip - 1] }
+}
+
+pub inline fn Batch.moves_of(self, trip: Size) -> [Move] { @moves[@start_of(trip)..@ends[trip]] }
+
+pub inline fn Batch.route_of(self, trip: Size) -> Route? { @routes.get(trip) }
+
+pub inline fn Batch.add_move(edit self, move: Move) { @moves.push(move) }
+
+// Makes a trip of the moves since the last one, unless there are none.
+pub fn Batch.end_trip(edit self, route: Route? = none) {
+  start = @start_of(@trips())
+  if start == @moves.size { return }
+  @ticks += @moves[start..].sum(move => Int(move.ticks))
+  @ends.push(@moves.size)
+  if route is some(known) { @routes.push(known) }
+}
+
+// Takes out the finished trips, if there are any.
+pub fn Batch.take_trips(edit self) -> Batch? {
+  finished = try @ends.last()
+  rest = Batch { earlier: @earlier + @trips(), moves: @moves.split_off(finished) }
+  replace(edit self, rest)
+}

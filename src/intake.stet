@@ -1,0 +1,83 @@
+// Reads typed moves from a file or standard input, in batches of whole trips.
+import io
+import tasks
+import ./batch { Batch }
+import ./script
+import ./shift { Detail }
+
+pub data BadLine { number: Int, problem: script.Problem }
+
+// How long finished trips wait for more to come down a pipe, to fill their batch.
+const patience = 5ms
+
+const byte_order_mark = "\u{feff}"
+
+pub type Intake {
+  input: io.Reader,
+  detail: Detail,
+  reader: script.Reader = script.Reader(),
+  // How much of the buffered input is known to have no line's end in it.
+  searched: Size = 0,
+  has_ended: Bool = false,
+  // A failure waits here until the trips before it have been handed out.
+  failure: Failure? = none,
+}
+
+type Failure = bad_line(BadLine) | unreadable(io.Error)
+
+pub fn Intake.new(take input: io.Reader, detail: Detail) -> Intake { Intake { input, detail } }
+
+// Returns none at the end of the input.
+pub fn Intake.next(edit self) -> Batch? {
+  @read_until(batch => batch.trips() > 0)
+  if @input.size() is not none {
+    @fill_batch()
+  } else {
+    tasks.limit_waits(patience, () => @fill_batch())
+    if @failure is some(:unreadable(io.Error { reason: :busy | :canceled, .. })) { @failure = none }
+  }
+
+  if @reader.take_trips() is some(batch) { return batch }
+  match try @failure {
+    :bad_line(bad) => fail bad
+    :unreadable(error) => fail error
+  }
+}
+
+fn Intake.fill_batch(edit self) {
+  detail = @detail
+  @read_until(batch => detail.is_full(batch))
+}
+
+fn Intake.read_until(edit self, is_enough: fn(Batch) -> Bool) {
+  while not @has_ended and @failure is none and not is_enough(@reader.batch) {
+    @read_some() catch e {
+      @failure = match e {
+        script.Problem(problem) => :bad_line(BadLine { number: @reader.lines + 1, problem })
+        io.Error(error) => :unreadable(error)
+      }
+    }
+  }
+}
+
+// Reads the buffered lines as far as the end of a trip, or else buffers more.
+fn Intake.read_some(edit self) {
+  if @input.buffered()[@searched..].has('\n') {
+    @skip_byte_order_mark()
+    @input.skip(@reader.add_lines(@input.buffered()))
+    @searched = 0
+    return
+  }
+
+  @searched = @input.buffered().size
+  if @input.fill(@searched + 1) > @searched { return }
+  @skip_byte_order_mark()
+  @reader.finish(@input.buffered())
+  @has_ended = true
+}
+
+fn Intake.skip_byte_order_mark(edit self) {
+  if @input.position() == 0 and @input.buffered().starts_with(byte_order_mark) {
+    @input.skip(byte_order_mark.size)
+  }
+}
