@@ -27,6 +27,11 @@ inline fn Batch.start_of(self, trip: Size) -> Size {
 
 pub inline fn Batch.moves_of(self, trip: Size) -> [Move] { @moves[@start_of(trip)..@ends[trip]] }
 
+pub inline fn Batch.all_moves(self) -> [Move] { @moves }
+
+// Where a trip's moves begin and end in `all_moves`.
+pub inline fn Batch.bounds_of(self, trip: Size) -> (Size, Size) { (@start_of(trip), @ends[trip]) }
+
 pub inline fn Batch.route_of(self, trip: Size) -> Route? { @routes.get(trip) }
 
 pub inline fn Batch.add_move(edit self, move: Move) { @moves.push(move) }

@@ -22,9 +22,12 @@ const weir_coefficient = 54.0
 
 // A wave below this height is set to zero. Left to fade, it would become a subnormal float, and
 // arithmetic on those is many times slower.
-const calm = 1e-9
+pub const calm = 1e-9
 
-fn Bowl.area(self) -> F64 { pi * @radius * @radius }
+pub fn Bowl.area(self) -> F64 { pi * @radius * @radius }
+
+// The rim acts as a weir that's as wide as the bowl's radius.
+pub inline fn Bowl.weir(self) -> F64 { weir_coefficient * @radius }
 
 pub fn Bowl.serving(self) -> Size {
   (@area() * @depth).round().to_int(0, 1 << 32) else panic("the bowl is impossibly large")
@@ -60,7 +63,13 @@ pub fn Bowl.sensitivity(self) -> F64 {
 pub type Wave { pub readonly height: F64 = 0.0, swing: F64 = 0.0 }
 
 // One tick's turn of that spiral. It solves the oscillator exactly, so no error builds up.
-type Turn { cos: F64, sin: F64 }
+pub data Turn { cos: F64, sin: F64 }
+
+pub fn Bowl.turn(self) -> Turn {
+  tick = 1.0 / F64(ticks_per_second)
+  (angle, fade) = (@frequency() * tick, @fade(tick))
+  Turn { cos: fade * angle.cos(), sin: fade * angle.sin() }
+}
 
 inline fn Wave.advance(edit self, turn: Turn) {
   (@height, @swing) =
@@ -84,13 +93,11 @@ pub type Soup {
   claim @lost <= @served
 
 pub fn Soup.new(bowl: Bowl) -> Soup {
-  tick = 1.0 / F64(ticks_per_second)
-  (angle, fade) = (bowl.frequency() * tick, bowl.fade(tick))
   Soup {
     bowl,
     served: bowl.serving(),
     headroom: bowl.rim,
-    turn: Turn { cos: fade * angle.cos(), sin: fade * angle.sin() },
+    turn: bowl.turn(),
     sensitivity: bowl.sensitivity(),
   }
 }
@@ -118,10 +125,9 @@ pub fn Soup.crest(self) -> F64 { @crest_squared().sqrt() }
 
 inline fn Soup.tops_rim(self) -> Bool { @crest_squared() > @headroom * @headroom }
 
-// The rim acts as a weir that's as wide as the bowl's radius.
 fn Soup.spill(edit self) {
   head = @crest() - @headroom
-  flow = weir_coefficient * @bowl.radius * head * head.sqrt() / F64(ticks_per_second)
+  flow = @bowl.weir() * head * head.sqrt() / F64(ticks_per_second)
 
   // At least a drop goes over, and at most what's left.
   @lost = min(@lost + flow.to_int_clamped(1, 1 << 32), @served)

@@ -3,8 +3,8 @@ import cores
 import io
 import ./batch { Batch }
 import ./chart
+import ./fleet
 import ./motion { Position }
-import ./outcome
 import ./page { Page }
 import ./report { Totals }
 import ./tick_rows { TickRows }
@@ -98,8 +98,7 @@ fn Shift.deliver(self, work: Work) -> Totals {
 
 fn Shift.write_reports(self, batch: Batch, edit page: Page) -> Totals {
   var totals = Totals {}
-  for index in 0..batch.trips() {
-    made = outcome.of_moves(@setup, batch.moves_of(index), is_charted: @detail is :trips)
+  for index, made in fleet.outcomes(@setup, batch, is_charted: @detail is :trips) {
     totals.add(made)
     if @detail is :trips {
       trip_report.write(edit page, batch.earlier + index + 1, batch.route_of(index), made)

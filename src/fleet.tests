@@ -1,0 +1,95 @@
+import random
+import ./bowl
+import ./motion { Command, Heading, Move }
+import ./plain { ShortMove }
+import ./tour { Tour }
+
+fn expect_plain_outcomes(setup: Setup, batch: Batch) {
+  for is_charted in [false, true] {
+    for trip, made in outcomes(setup, batch, is_charted) {
+      expect made == outcome.of_moves(setup, batch.moves_of(trip), is_charted)
+    }
+  }
+}
+
+fn batch_of(trips: [List<Move>]) -> Batch {
+  var batch = Batch()
+  for moves in trips {
+    for move in moves { batch.add_move(move) }
+    batch.end_trip()
+  }
+
+  batch
+}
+
+test "a tour's outcomes are the plain ones" (setup: Setup, seed: Int) {
+  var tour = Tour(seed), batch = Batch()
+  for _ in 0..8 {
+    batch.end_trip(tour.next_delivery(move => batch.add_move(move)))
+  }
+
+  expect_plain_outcomes(setup, batch)
+}
+
+// There are enough trips for a second convoy. Some moves take no time.
+test "a joystick log's outcomes are the plain ones" (setup: Setup, seed: Int) {
+  var rng = random.new(seed), batch = Batch()
+  for _ in 0..40 {
+    top_speed = rng.between(0, motion.top_speed)
+    for _ in 0..rng.between(1, 12) {
+      speed = if rng.below(5) == 0 { 0 } else { rng.between(0, top_speed) }
+      batch.add_move(Move { command: Heading.all[rng.below(8)].at(speed), ticks: rng.below(30) })
+    }
+
+    batch.end_trip()
+  }
+
+  expect_plain_outcomes(setup, batch)
+}
+
+test "any commands' outcomes are the plain ones" (setup: Setup, short: List<ShortMove>) {
+  moves = plain.moves_of(short.first_items(6))
+  expect_plain_outcomes(setup, batch_of([moves, moves.reversed(), moves, moves.last_items(2)]))
+}
+
+fn east(speed: motion.CommandPart, ticks: Size) -> Move {
+  Move { command: Command { east: speed }, ticks }
+}
+
+test "trips that stand still, end with a wait or spill after their stop" {
+  moves: List<Move> = each(
+    [east(0, 0)],
+    [east(900, 0), east(0, 70)],
+    [east(300, 20), east(0, 400)],
+    [east(1200, 27)],
+    [east(600, 27), east(-600, 27)],
+    [east(1, 1)],
+  )
+  expect_plain_outcomes(Setup { bowl: each(bowl.Bowl.all) }, batch_of(List.filled(4, moves)))
+}
+
+test "a wave that a Soup sets to zero, and then a spill" {
+  expect_plain_outcomes(
+    Setup { bowl: :cup },
+    batch_of(List.filled(4, [east(7, 5000), east(700, 50)].list())),
+  )
+}
+
+test "a trip that's much longer than the rest runs by itself" {
+  batch =
+    batch_of([[east(500, 3000)], [east(500, 30)], [east(-500, 31)], [east(50, 32)], [east(5, 33)]])
+  plans = List.filled_by(5, trip => Plan(batch, trip)).sorted_by(plan => plan.ticks)
+  expect not is_worth_a_convoy(plans) and is_worth_a_convoy(plans[..4])
+  expect_plain_outcomes(Setup {}, batch)
+}
+
+// The other tests would pass even if every trip were left to the plain code.
+test "a convoy is sure of ordinary trips" {
+  var tour = Tour(1), batch = Batch(), convoy = Convoy(Setup {})
+  for _ in 0..lanes {
+    batch.end_trip(tour.next_delivery(move => batch.add_move(move)))
+  }
+
+  var made = List.filled(lanes, Outcome {})
+  expect convoy.run(batch, List.filled_by(lanes, trip => Plan(batch, trip)), edit made) == 0
+}
