@@ -1,6 +1,7 @@
 // Draws the height of each robot's waves over time, as a row of bars.
 import ./bowl { Soup }
 import ./motion { Move, ticks_per_second }
+import ./shaper { Impulses }
 import ./trip { Setup, Trip }
 
 // A bar is a wave's height in eighths of the rim's, or one of the two marks.
@@ -53,31 +54,32 @@ fn Strip.finish(self) -> Bars {
   bars
 }
 
+pub data Scale { ticks_per_bar: Int, bar_count: Int }
+
 // Covers a trip's moves, the shaper's delay and a second more, to show what's left of the slosh.
-pub type Chart {
-  raw: Strip = Strip {},
-  shaped: Strip = Strip {},
-  ticks_per_bar: Int,
-  bar_count: Int,
+pub fn Scale.new(impulses: Impulses, move_ticks: Int) -> Scale {
+  ticks = move_ticks + impulses.span() + ticks_per_second
+  ticks_per_bar = ticks.ceil_div(max_bars)
+  Scale { ticks_per_bar, bar_count: ticks.ceil_div(ticks_per_bar) }
 }
 
+pub type Chart { raw: Strip = Strip {}, shaped: Strip = Strip {}, scale: Scale }
+
 pub fn Chart.new(setup: Setup, moves: [Move]) -> Chart {
-  ticks = moves.sum(move => Int(move.ticks)) + setup.impulses().span() + ticks_per_second
-  ticks_per_bar = ticks.ceil_div(max_bars)
-  Chart { ticks_per_bar, bar_count: ticks.ceil_div(ticks_per_bar) }
+  Chart { scale: Scale(setup.impulses(), moves.sum(move => Int(move.ticks))) }
 }
 
 // Call this after each tick.
 pub inline fn Chart.watch(edit self, trip: Trip) {
   @raw.watch(trip.raw.soup)
   @shaped.watch(trip.shaped.soup)
-  if trip.ticks == (@raw.bars.size + 1) * @ticks_per_bar and not @is_full() {
+  if trip.ticks == (@raw.bars.size + 1) * @scale.ticks_per_bar and not @is_full() {
     @raw.end_bar(trip.raw.soup)
     @shaped.end_bar(trip.shaped.soup)
   }
 }
 
-fn Chart.is_full(self) -> Bool { @raw.bars.size == @bar_count }
+fn Chart.is_full(self) -> Bool { @raw.bars.size == @scale.bar_count }
 
 // A calm trip is over before its chart is full, so this watches a copy of it stand still. It
 // returns the raw robot's bars, and then the shaped one's.

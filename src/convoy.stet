@@ -5,11 +5,13 @@
 // one gap, which makes a stretch's three impulses the changes from the latest three stretches.
 import masks
 import ./batch { Batch }
+import ./chart { Scale }
 import ./joysticks { Change, Joysticks, Plan, never_due }
 import ./motion { fine }
 import ./outcome { Outcome, Score }
 import ./shaper { Impulses }
 import ./soups { Lane, Physics, Soups, Stretch, each_lane, lanes }
+import ./strips { Ruler, Strips }
 import ./trip { Setup }
 
 // One robot in each lane.
@@ -21,6 +23,9 @@ type Robots {
 
 pub type Convoy {
   stretch: Stretch,
+  raw_strips: Strips = Strips(),
+  shaped_strips: Strips = Strips(),
+  is_charted: Bool,
   physics: Physics,
   impulses: Impulses,
   // What a wave's size is divided by over each number of ticks, up to a gap.
@@ -29,10 +34,10 @@ pub type Convoy {
   history: [List<Change>; 3] = [[], [], []],
 }
 
-pub fn Convoy.new(setup: Setup) -> Convoy {
+pub fn Convoy.new(setup: Setup, is_charted: Bool) -> Convoy {
   (physics, impulses) = (Physics(setup.bowl), setup.impulses())
   fades = List.filled_by(impulses.gap + 1, ticks => (physics.decay * F64(ticks)).exp())
-  Convoy { stretch: Stretch(impulses.gap), physics, impulses, fades }
+  Convoy { stretch: Stretch(impulses.gap), is_charted, physics, impulses, fades }
 }
 
 // Makes up to a trip for each lane, and puts each outcome at its trip's place in `outcomes`.
@@ -41,16 +46,20 @@ pub simd fn Convoy.run(edit self, batch: Batch, plans: [Plan], edit outcomes: [O
   require plans.size <= lanes
 
   gap = @impulses.gap
-  var stops = [never_due; lanes], last_tick = 0
+  var stops = [never_due; lanes], last_tick = 0, ruler = Ruler()
   for lane, plan in plans {
     if plan.last_stop > 0 { stops[lane] = i32(plan.last_stop) }
     last_tick = max(last_tick, plan.last_stop + @impulses.span())
+    if @is_charted { ruler.begin(lane, Scale(@impulses, plan.ticks)) }
   }
 
+  @raw_strips.clear()
+  @shaped_strips.clear()
   for edit changes in @history { changes.clear() }
   var joysticks = Joysticks(batch, plans), raw = Robots {}, shaped = Robots {}
   var now: Size = 0, latest = 0, earlier = 1, earliest = 2
   while now <= last_tick
+      or not ruler.is_done()
       or not (raw.soups.have_settled(@physics) and shaped.soups.have_settled(@physics)) {
     (latest, earlier, earliest) = (earliest, latest, earlier)
     joysticks.fade_stir(F32(1.0 / @fades[gap]))
@@ -61,6 +70,7 @@ pub simd fn Convoy.run(edit self, batch: Batch, plans: [Plan], edit outcomes: [O
     if raw.soups.empty.count_ones() < plans.size {
       @add_impulse(latest, fine)
       raw.soups.run(@physics, edit @stretch, k => F64(joysticks.stir[k]) * @fades[gap])
+      if @is_charted { @raw_strips.watch(@stretch, ruler, now) }
     }
 
     if shaped.soups.empty.count_ones() < plans.size {
@@ -70,7 +80,14 @@ pub simd fn Convoy.run(edit self, batch: Batch, plans: [Plan], edit outcomes: [O
       shaped.soups.run(@physics, edit @stretch, k => {
         3.0 * F64(joysticks.stir[k]) * @fades[gap].powi(3)
       })
+
+      if @is_charted { @shaped_strips.watch(@stretch, ruler, now) }
     }
+
+    ruler.each_ended_bar(now, gap, (lane, bar, tick) => {
+      @raw_strips.end_bar(lane, bar, tick)
+      @shaped_strips.end_bar(lane, bar, tick)
+    })
 
     now += gap
     @note_stops(edit raw, stops, now)
@@ -116,7 +133,17 @@ inline fn Convoy.finish(
   (shaped_score, shaped_end) = @score(shaped, lane, shaped_stop) else return false
   made.ticks = max(max(plan.ticks, last_impulse + 1), max(raw_end, shaped_end))
   (made.position, made.raw, made.shaped) = (plan.position, raw_score, shaped_score)
-  true
+  if not @is_charted { return true }
+
+  scale = Scale(@impulses, plan.ticks)
+  @raw_strips.draw(edit made.raw_bars, lane, scale, @physics, raw.soups.emptied_in(lane))
+    and @shaped_strips.draw(
+      edit made.shaped_bars,
+      lane,
+      scale,
+      @physics,
+      shaped.soups.emptied_in(lane),
+    )
 }
 
 // Returns a robot's score, and the tick after which it can't spill. That's when its bowl is empty,

@@ -13,10 +13,12 @@ pub fn outcomes(setup: Setup, batch: Batch, is_charted: Bool) -> List<Outcome> {
   var plans = List.filled_by(batch.trips(), trip => Plan(batch, trip))
   plans.sort_by_int(plan => plan.ticks)
 
-  var made = List.filled(plans.size, Outcome {}), convoy = Convoy(setup), end: Size = plans.size
+  var made = List.filled(plans.size, Outcome {})
+  var convoy = Convoy(setup, is_charted)
+  var end: Size = plans.size
   while end > 0 {
     group = plans[max(end - lanes, 0)..end]
-    is_together = not is_charted and is_worth_a_convoy(group)
+    is_together = is_worth_a_convoy(group)
     (taken, undone) = if is_together {
       (group, convoy.run(batch, group, edit made))
     } else {

@@ -85,7 +85,7 @@ test "a trip that's much longer than the rest runs by itself" {
 
 // The other tests would pass even if every trip were left to the plain code.
 test "a convoy is sure of ordinary trips" {
-  var tour = Tour(1), batch = Batch(), convoy = Convoy(Setup {})
+  var tour = Tour(1), batch = Batch(), convoy = Convoy(Setup {}, is_charted: true)
   for _ in 0..lanes {
     batch.end_trip(tour.next_delivery(move => batch.add_move(move)))
   }

@@ -100,6 +100,8 @@ pub type Stretch {
   // What's to be added to the heights. Running the stretch clears these.
   jolts: [Heights; max_stretch] = [Heights {}; max_stretch],
   pub readonly crests_squared: [Wide; max_stretch] = [[0.0; lanes]; max_stretch],
+  // A bit for each lane that spilled.
+  pub readonly spills: [u32; max_stretch] = [0; max_stretch],
   pub readonly ticks: Ticks,
 }
 
@@ -128,7 +130,7 @@ inline fn Stretch.step(
     squared[k] = older.east[k].mul_add(older.east[k], older.north[k] * older.north[k])
   }
 
-  @crests_squared[tick] = squared
+  (@crests_squared[tick], @spills[tick]) = (squared, 0)
 
   // A mask of all 32 lanes would take several times as many instructions.
   var safe: u8 = 0
@@ -163,7 +165,7 @@ pub fn Soups.new() -> Soups { Soups {} }
 pub inline fn Soups.run(edit self, physics: Physics, edit stretch: Stretch, stir: fn(Lane) -> F64) {
   // A spill doesn't change the wave, so all of the waves can come first.
   risky = @swing(physics, edit stretch)
-  if risky != 0 { @spill(physics, stretch, risky, stir) }
+  if risky != 0 { @spill(physics, edit stretch, risky, stir) }
   @ticks += stretch.ticks
 
   // No wave can fade from negligible to subnormal between two of these.
@@ -206,7 +208,7 @@ inline fn Soups.safe_squared(self, physics: Physics, lane: Lane) -> F64 {
 simd fn Soups.spill(
   edit self,
   physics: Physics,
-  stretch: Stretch,
+  edit stretch: Stretch,
   risky: u64,
   stir: fn(Lane) -> F64,
 ) {
@@ -245,6 +247,7 @@ simd fn Soups.spill(
       for k in 0..lanes { after[k] = @lost[k] }
     }
 
+    stretch.spills[tick] = masks.bitmask_x32(k => after[k] > lost[k])
     lost = after
   }
 
