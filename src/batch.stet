@@ -36,6 +36,8 @@ pub inline fn Batch.route_of(self, trip: Size) -> Route? { @routes.get(trip) }
 
 pub inline fn Batch.add_move(edit self, move: Move) { @moves.push(move) }
 
+pub inline fn Batch.add_moves(edit self, moves: [Move]) { @moves.extend(moves) }
+
 // Makes a trip of the moves since the last one, unless there are none.
 pub fn Batch.end_trip(edit self, route: Route? = none) {
   start = @start_of(@trips())

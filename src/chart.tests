@@ -1,6 +1,6 @@
 import ./plain
 
-fn rows(speed: motion.CommandPart, ticks: Size) -> List<Text> {
+fn rows(speed: motion.CommandPart, ticks: u32) -> List<Text> {
   moves = [Move { command: motion.Command { east: speed }, ticks }]
   var trip = Trip(Setup {}, motion.Position {}), chart = Chart(Setup {}, moves)
   trip.run(moves, now => chart.watch(now))

@@ -38,7 +38,10 @@ test "a joystick log's outcomes are the plain ones" (setup: Setup, seed: Int) {
     top_speed = rng.between(0, motion.top_speed)
     for _ in 0..rng.between(1, 12) {
       speed = if rng.below(5) == 0 { 0 } else { rng.between(0, top_speed) }
-      batch.add_move(Move { command: Heading.all[rng.below(8)].at(speed), ticks: rng.below(30) })
+      batch.add_move(Move {
+        command: Heading.all[rng.below(8)].at(speed),
+        ticks: u32(rng.below(30)),
+      })
     }
 
     batch.end_trip()
@@ -52,7 +55,7 @@ test "any commands' outcomes are the plain ones" (setup: Setup, short: List<Shor
   expect_plain_outcomes(setup, batch_of([moves, moves.reversed(), moves, moves.last_items(2)]))
 }
 
-fn east(speed: motion.CommandPart, ticks: Size) -> Move {
+fn east(speed: motion.CommandPart, ticks: u32) -> Move {
   Move { command: Command { east: speed }, ticks }
 }
 

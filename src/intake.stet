@@ -51,7 +51,7 @@ fn Intake.fill_batch(edit self) {
 
 fn Intake.read_until(edit self, is_enough: fn(Batch) -> Bool) {
   while not @has_ended and @failure is none and not is_enough(@reader.batch) {
-    @read_some() catch e {
+    @read_some(is_enough) catch e {
       @failure = match e {
         script.Problem(problem) => :bad_line(BadLine { number: @reader.lines + 1, problem })
         io.Error(error) => :unreadable(error)
@@ -60,11 +60,11 @@ fn Intake.read_until(edit self, is_enough: fn(Batch) -> Bool) {
   }
 }
 
-// Reads the buffered lines as far as the end of a trip, or else buffers more.
-fn Intake.read_some(edit self) {
+// Reads the buffered lines until the batch has enough, or else buffers more.
+fn Intake.read_some(edit self, is_enough: fn(Batch) -> Bool) {
   if @input.buffered()[@searched..].has('\n') {
     @skip_byte_order_mark()
-    @input.skip(@reader.add_lines(@input.buffered()))
+    @input.skip(@reader.add_lines(@input.buffered(), is_enough))
     @searched = 0
     return
   }

@@ -22,8 +22,8 @@ pub fn Plan.new(batch: Batch, trip: Size) -> Plan {
   var ticks: Size = 0, last_stop: Size = 0, east = 0, north = 0
   for move in batch.moves_of(trip) {
     ticks += move.ticks
-    east += move.ticks * move.command.east
-    north += move.ticks * move.command.north
+    east += Int(move.ticks) * move.command.east
+    north += Int(move.ticks) * move.command.north
     if (move.ticks > 0) & (move.command != motion.stop) { last_stop = ticks }
   }
 
@@ -90,7 +90,7 @@ inline fn Joysticks.change(edit self, lane: Lane, moves: [Move], now: Size) -> C
   edit cursor = @cursors[lane]
   (tick, from) = (@due[lane], cursor.command)
   if cursor.next_move(moves) is some(move) {
-    (cursor.command, @due[lane]) = (move.command, i32(tick + move.ticks))
+    (cursor.command, @due[lane]) = (move.command, i32(Int(tick) + move.ticks))
   } else {
     (cursor.command, @due[lane]) = (motion.stop, never_due)
   }

@@ -20,7 +20,7 @@ pub data Velocity { east: VelocityPart = 0, north: VelocityPart = 0 }
 pub const stop = Command {}
 
 // The joystick, held still for a while.
-pub data Move { command: Command, ticks: Size }
+pub data Move { command: Command, ticks: u32 }
 
 // A sum of Velocities, one for each tick.
 pub data Position { east: Int = 0, north: Int = 0 }

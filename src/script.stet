@@ -6,7 +6,8 @@
 //
 // `serve` ends a trip, and so does the end of the input. A # begins a comment.
 import ./batch { Batch }
-import ./motion { Heading, Move, Speed, fine, ticks_per_second, top_speed }
+import ./motion { Command, Heading, Move, Speed, fine, ticks_per_second, top_speed }
+import ./usual { Block }
 
 // A trip that's any longer, at top speed, would overflow a Position. This is about 37 years.
 const max_trip_ticks = Int.max_value() / (top_speed * fine)
@@ -24,7 +25,7 @@ pub table Problem | message: LogLine {
   too_long        | "the trip is too long for the odometer, which holds 37 years"
 }
 
-type Line = blank | move(Move) | serve
+type Line = blank | move(Command, ticks: Size) | serve
 
 fn parse_ticks(word: Str) -> Size {
   seconds = Seconds.read(word) else fail Problem.bad_seconds
@@ -46,20 +47,20 @@ fn parse_line(line: [u8]) -> Line {
     [] => :blank
     ["serve"] => :serve
     ["wait"] => fail Problem.bad_seconds
-    ["wait", seconds] => :move(Move { command: motion.stop, ticks: parse_ticks(seconds) })
+    ["wait", seconds] => :move(motion.stop, parse_ticks(seconds))
     ["serve", ..] | ["wait", ..] => fail Problem.extra_words
-    [name, ..] => :move(parse_move(name, words[1..]))
+    [name, ..] => parse_move(name, words[1..])
   }
 }
 
-fn parse_move(name: Str, arguments: [Str]) -> Move {
+fn parse_move(name: Str, arguments: [Str]) -> Line {
   heading = Heading.from_name(name) else fail Problem.unknown_command
   match arguments {
     [] => fail Problem.bad_seconds
-    [seconds] => Move { command: heading.at(motion.walking_speed), ticks: parse_ticks(seconds) }
-    [seconds, speed] => Move {
-      ticks: parse_ticks(seconds),
-      command: heading.at(parse_speed(speed)),
+    [seconds] => :move(heading.at(motion.walking_speed), parse_ticks(seconds))
+    [seconds, speed] => {
+      ticks = parse_ticks(seconds)
+      :move(heading.at(parse_speed(speed)), ticks)
     }
     else => fail Problem.extra_words
   }
@@ -76,17 +77,43 @@ pub type Reader {
 
 pub fn Reader.new() -> Reader { Reader {} }
 
-// Reads the whole lines at the start of `text`, and returns their size. It stops after a `serve`.
-pub fn Reader.add_lines(edit self, text: [u8]) -> Size {
-  var at: Size = 0
-  while text[at..].find('\n') is some(size) {
-    line = parse_line(text[at..at + size])
-    @add(line)
-    at += size + 1
-    if line is :serve { break }
+// Reads the whole lines at the start of `text`, and returns their size. It stops early if a line
+// leaves the batch with enough in it.
+pub fn Reader.add_lines(edit self, text: [u8], is_enough: fn(Batch) -> Bool) -> Size {
+  var at: Size = 0, block = Block()
+  loop {
+    block.read(text, at)
+    if block.count == 0 {
+      size = text[at..].find('\n') else return at
+      @add(parse_line(text[at..at + size]))
+      at += size + 1
+      if is_enough(@batch) { return at }
+      continue
+    }
+
+    var line = 0
+    while line < block.count {
+      end = min(line + (~(block.usual >> line)).trailing_zeros(), block.count)
+      @add_moves(block.moves[line..end])
+      if end == block.count { break }
+      line = end + 1
+      @add(parse_line(text[block.starts[end]..block.starts[line] - 1]))
+      if is_enough(@batch) { return block.starts[line] }
+    }
+
+    at = block.starts[block.count]
+  }
+}
+
+inline fn Reader.add_moves(edit self, moves: [Move]) {
+  ticks = moves.sum(move => Int(move.ticks))
+  if ticks > max_trip_ticks - @ticks {
+    // One of them is too long, and this finds its line.
+    for move in moves { @add(:move(move.command, move.ticks)) }
   }
 
-  at
+  @batch.add_moves(moves)
+  (@ticks, @lines) = (@ticks + ticks, @lines + moves.size)
 }
 
 // Reads what comes after the last line's end, and ends the last trip.
@@ -99,10 +126,14 @@ inline fn Reader.add(edit self, line: Line) {
   match line {
     :blank => {}
     :serve => @end_trip()
-    :move(move) => {
-      if move.ticks > max_trip_ticks - @ticks { fail Problem.too_long }
-      @ticks += move.ticks
-      @batch.add_move(move)
+    :move(command, ticks) => {
+      if ticks > max_trip_ticks - @ticks { fail Problem.too_long }
+      @ticks += ticks
+
+      // A Move lasts up to 16 months, and a longer line takes several.
+      longest = Int(u32.max_value())
+      for _ in 0..ticks / longest { @batch.add_move(Move { command, ticks: u32.max_value() }) }
+      @batch.add_move(Move { command, ticks: u32(ticks % longest) })
     }
   }
 

@@ -29,7 +29,7 @@ pub inline fn Tour.next_delivery(edit self, add: fn(Move)) -> Route {
   for (heading, distance) in legs(start, room.spot_for(to)) {
     if distance == 0 { continue }
     if has_set_off {
-      add(Move { command: motion.stop, ticks: @rng.between(0, 50) })
+      add(Move { command: motion.stop, ticks: u32(@rng.between(0, 50)) })
     }
 
     has_set_off = true
@@ -59,7 +59,7 @@ fn cover(heading: Heading, distance: Size, speed: Speed) -> [Move; 2] {
 
   total = distance * ticks_per_second
   [
-    Move { command: heading.at(speed), ticks: total / speed },
+    Move { command: heading.at(speed), ticks: u32(total / speed) },
     Move { command: heading.at(total % speed), ticks: 1 },
   ]
 }

@@ -41,7 +41,7 @@ fn plain_delivery(edit rng: Rng, from: Table?) -> (Table, List<Move>) {
   var moves = List<Move>()
   for (heading, distance) in plain_legs(start, room.spot_for(to)) {
     if not moves.is_empty() {
-      moves.push(Move { command: motion.stop, ticks: rng.between(0, 50) })
+      moves.push(Move { command: motion.stop, ticks: u32(rng.between(0, 50)) })
     }
 
     moves.extend(cover(heading, distance, 10 * rng.between(25, 90)))

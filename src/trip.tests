@@ -10,7 +10,7 @@ fn moves_of(short: [ShortMove]) -> List<Move> {
   short.first_items(20).map(move => Move { command: move.command, ticks: move.ticks })
 }
 
-fn east(speed: motion.CommandPart, ticks: Size) -> Move {
+fn east(speed: motion.CommandPart, ticks: u32) -> Move {
   Move { command: Command { east: speed }, ticks }
 }
 
@@ -62,8 +62,8 @@ test "both robots come to rest where the commands lead" (setup: Setup, short: Li
   trip = finished(setup, moves)
   expect not trip.raw.is_moving() and not trip.shaped.is_moving()
   expect trip.shaped.position == trip.raw.position
-  expect trip.raw.position.east == fine * moves.sum(move => move.ticks * move.command.east)
-  expect trip.raw.position.north == fine * moves.sum(move => move.ticks * move.command.north)
+  expect trip.raw.position.east == fine * moves.sum(move => Int(move.ticks) * move.command.east)
+  expect trip.raw.position.north == fine * moves.sum(move => Int(move.ticks) * move.command.north)
 }
 
 test "a tuned shaper leaves under 1% of the slosh" (bowl: Bowl, short: List<ShortMove>) {
