@@ -6,11 +6,11 @@
 import masks
 import ./batch { Batch }
 import ./chart { Scale }
-import ./joysticks { Change, Joysticks, Plan, never_due }
+import ./joysticks { Joysticks, Plan, never_due }
 import ./motion { fine }
 import ./outcome { Outcome, Score }
 import ./shaper { Impulses }
-import ./soups { Lane, Physics, Soups, Stretch, each_lane, lanes }
+import ./soups { Change, Lane, Physics, Soups, Stretch, each_lane, lanes }
 import ./strips { Ruler, Strips }
 import ./trip { Setup }
 
@@ -63,7 +63,7 @@ pub simd fn Convoy.run(edit self, batch: Batch, plans: [Plan], edit outcomes: [O
       or not (raw.soups.have_settled(@physics) and shaped.soups.have_settled(@physics)) {
     (latest, earlier, earliest) = (earliest, latest, earlier)
     joysticks.fade_stir(F32(1.0 / @fades[gap]))
-    joysticks.read(batch, now, gap, edit @history[latest])
+    joysticks.read(batch.all_moves(), now, gap, edit @history[latest])
 
     // Nothing more can happen to bowls that are all empty. A change's stir fades from the start of
     // its stretch, but its jolt can come one stretch after that, or three for the shaped robot.
@@ -105,9 +105,7 @@ pub simd fn Convoy.run(edit self, batch: Batch, plans: [Plan], edit outcomes: [O
 // Jolts the bowls by a share of one stretch's changes. A `weight` of `fine` stands for all of each.
 inline fn Convoy.add_impulse(edit self, slot: Int, weight: Int) {
   kick = @physics.kick * F64(weight) / F64(fine)
-  for change in @history[slot] {
-    @stretch.jolt(change.tick, change.lane, kick, F64(change.east), F64(change.north))
-  }
+  for change in @history[slot] { @stretch.jolt(change, kick) }
 }
 
 // Notes the slosh of the robots that stopped in the stretch before `end`. It has only faded since.

@@ -1,8 +1,9 @@
 // Plays a trip's moves in each lane, as the changes of command in each stretch of time.
+import hint
 import masks
 import ./batch { Batch }
 import ./motion { Command, Move, Position, fine }
-import ./soups { Lane, Narrow, Ticks, each_lane, lanes }
+import ./soups { Change, Lane, Narrow, Ticks, each_lane, lanes }
 
 // A lane counts ticks in an i32, so a longer trip has to run by itself.
 pub const max_ticks = 1 << 30
@@ -18,20 +19,29 @@ pub data Plan {
   position: Position,
 }
 
-pub fn Plan.new(batch: Batch, trip: Size) -> Plan {
-  var ticks: Size = 0, last_stop: Size = 0, east = 0, north = 0
-  for move in batch.moves_of(trip) {
-    ticks += move.ticks
-    east += Int(move.ticks) * move.command.east
-    north += Int(move.ticks) * move.command.north
-    if (move.ticks > 0) & (move.command != motion.stop) { last_stop = ticks }
+pub simd fn Plan.new(batch: Batch, trip: Size) -> Plan {
+  moves = batch.moves_of(trip)
+  var ticks: Size = 0, east = 0, north = 0
+  for part in moves.chunks(4096) {
+    // These can't overflow in so few moves.
+    var part_ticks = 0, part_east = 0, part_north = 0
+    for move in part.first_items(4096) {
+      part_ticks += move.ticks
+      part_east += Int(move.ticks) * move.command.east
+      part_north += Int(move.ticks) * move.command.north
+    }
+
+    (ticks, east, north) = (ticks + part_ticks, east + part_east, north + part_north)
+  }
+
+  var last_stop = ticks
+  for move in reverse moves {
+    if move.ticks > 0 and move.command != motion.stop { break }
+    last_stop -= move.ticks
   }
 
   Plan { trip, ticks, last_stop, position: Position { east: east * fine, north: north * fine } }
 }
-
-// A change of one lane's command, in mm/s, at some tick of a stretch.
-pub data Change { tick: u8, lane: u8 where it < lanes, east: F32, north: F32 }
 
 // Where a lane has got to in the batch's moves.
 type Cursor { next: Size = 0, end: Size = 0, command: Command = motion.stop }
@@ -39,6 +49,7 @@ type Cursor { next: Size = 0, end: Size = 0, command: Command = motion.stop }
 // Returns the next move that takes any time.
 inline fn Cursor.next_move(edit self, moves: [Move]) -> Move? {
   while @next < @end {
+    moves.prefetch(@next + 8)
     move = moves[@next]
     @next += 1
     if move.ticks > 0 { return move }
@@ -66,42 +77,39 @@ pub fn Joysticks.new(batch: Batch, plans: [Plan]) -> Joysticks {
 }
 
 // Replaces `changes` with those of the stretch that begins at `now`.
-pub inline fn Joysticks.read(
+pub simd fn Joysticks.read(
   edit self,
-  batch: Batch,
+  moves: [Move],
   now: Size,
   ticks: Ticks,
   edit changes: List<Change>,
 ) {
+  hint.no_inline()
   changes.clear()
   end = i32(now + ticks)
 
   // If the lanes take turns, the processor needn't guess how many moves each one has.
-  var waiting = masks.bitmask_x32(k => @due[k] < end)
-  while waiting != 0 {
-    each_lane(replace(edit waiting, 0), lane => {
-      changes.push(@change(lane, batch.all_moves(), now))
-      waiting |= u32(@due[lane] < end) << lane
-    })
+  loop {
+    waiting = masks.bitmask_x32(k => @due[k] < end)
+    if waiting == 0 { return }
+    for k in 0..lanes {
+      @stir[k] += if @due[k] < end { 1.0 } else { 0.0 }
+    }
+
+    each_lane(waiting, lane => changes.push(@change(lane, moves, now)))
   }
 }
 
 inline fn Joysticks.change(edit self, lane: Lane, moves: [Move], now: Size) -> Change {
   edit cursor = @cursors[lane]
   (tick, from) = (@due[lane], cursor.command)
+  var to = motion.stop, until = never_due
   if cursor.next_move(moves) is some(move) {
-    (cursor.command, @due[lane]) = (move.command, i32(Int(tick) + move.ticks))
-  } else {
-    (cursor.command, @due[lane]) = (motion.stop, never_due)
+    (to, until) = (move.command, i32(Int(tick) + move.ticks))
   }
 
-  @stir[lane] += 1.0
-  Change {
-    tick: u8(tick - now),
-    lane: u8(lane),
-    east: F32(cursor.command.east - from.east),
-    north: F32(cursor.command.north - from.north),
-  }
+  (cursor.command, @due[lane]) = (to, until)
+  Change(tick - now, lane, F64(to.east - from.east), F64(to.north - from.north))
 }
 
 pub inline fn Joysticks.fade_stir(edit self, kept: F32) {

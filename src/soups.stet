@@ -83,11 +83,11 @@ inline fn Heights.assign(edit self, from: Heights) {
 }
 
 // Turns the heights from a tick before `now` into those from a tick after it.
-inline fn Heights.leap_over(edit self, now: Heights, jolts: Heights, physics: Physics) {
+inline fn Heights.leap_over(edit self, now: Heights, jolts: [F64], physics: Physics) {
   (pull, drag) = (physics.pull, physics.drag)
   for k in 0..lanes {
-    @east[k] = pull.mul_add(now.east[k], drag.mul_add(@east[k], jolts.east[k]))
-    @north[k] = pull.mul_add(now.north[k], drag.mul_add(@north[k], jolts.north[k]))
+    @east[k] = pull.mul_add(now.east[k], drag.mul_add(@east[k], jolts[k]))
+    @north[k] = pull.mul_add(now.north[k], drag.mul_add(@north[k], jolts[lanes + k]))
   }
 }
 
@@ -97,8 +97,8 @@ pub type Ticks = Int where 1 <= it < max_stretch
 
 // A stretch of time for Soups to go through. Each array has a row for each tick.
 pub type Stretch {
-  // What's to be added to the heights. Running the stretch clears these.
-  jolts: [Heights; max_stretch] = [Heights {}; max_stretch],
+  // What's to be added to the lanes' east heights and then their north ones. A run clears these.
+  jolts: [F64; max_stretch * 2 * lanes] = [0.0; max_stretch * 2 * lanes],
   pub readonly crests_squared: [Wide; max_stretch] = [[0.0; lanes]; max_stretch],
   // A bit for each lane that spilled.
   pub readonly spills: [u32; max_stretch] = [0; max_stretch],
@@ -107,11 +107,18 @@ pub type Stretch {
 
 pub fn Stretch.new(ticks: Ticks) -> Stretch { Stretch { ticks } }
 
-// Changes one bowl's velocity. `kick` is `Physics.kick`, times the share of the change that's made.
-pub inline fn Stretch.jolt(edit self, tick: Size, lane: Lane, kick: F64, east: F64, north: F64) {
-  edit row = @jolts[tick]
-  row.east[lane] = kick.mul_add(east, row.east[lane])
-  row.north[lane] = kick.mul_add(north, row.north[lane])
+// A change of one bowl's velocity, in mm/s, at some tick of a stretch.
+pub type Change { east: F64, north: F64, slot: u16 where it < (2 * max_stretch - 1) * lanes }
+
+pub inline fn Change.new(tick: Size, lane: Lane, east: F64, north: F64) -> Change {
+  Change { east, north, slot: u16(2 * lanes * tick + lane) }
+}
+
+// `kick` is `Physics.kick`, times the share of the change that's made.
+pub inline fn Stretch.jolt(edit self, change: Change, kick: F64) {
+  (east, north) = (Int(change.slot), change.slot + lanes)
+  @jolts[east] = kick.mul_add(change.east, @jolts[east])
+  @jolts[north] = kick.mul_add(change.north, @jolts[north])
 }
 
 // Runs one tick, and returns its bit if some lane's crest is over `safe_squared`.
@@ -123,8 +130,9 @@ inline fn Stretch.step(
   physics: Physics,
   safe_squared: Wide,
 ) -> u64 {
-  older.leap_over(newer, @jolts[tick], physics)
-  @jolts[tick] = Heights {}
+  edit jolts = @jolts[2 * lanes * tick..2 * lanes * (tick + 1)]
+  older.leap_over(newer, jolts, physics)
+  for k in 0..2 * lanes { jolts[k] = 0.0 }
   var squared = [0.0; lanes]
   for k in 0..lanes {
     squared[k] = older.east[k].mul_add(older.east[k], older.north[k] * older.north[k])

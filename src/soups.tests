@@ -11,7 +11,7 @@ test "each lane's soup is a Soup's" (bowl: Bowl, seed: Int, ticks: Ticks) {
       for tick in 0..ticks {
         if rng.below(20) == 0 {
           (east, north) = (F64(30 * rng.between(-lane, lane)), 20.0 * F64(lane) * rng.float())
-          stretch.jolt(tick, lane, physics.kick, east, north)
+          stretch.jolt(Change(tick, lane, east, north), physics.kick)
           soup.jolt(east, north)
         }
 
@@ -37,7 +37,7 @@ test "each lane's soup is a Soup's" (bowl: Bowl, seed: Int, ticks: Ticks) {
 fn after_flow(flow: F64) -> Soups {
   physics = Physics(:bowl)
   var stretch = Stretch(1), soups = Soups()
-  stretch.jolt(0, 5, 1.0, physics.rim + flow.powi(2).cbrt(), 0.0)
+  stretch.jolt(Change(0, 5, physics.rim + flow.powi(2).cbrt(), 0.0), 1.0)
   soups.run(physics, edit stretch, _ => 1.0)
   soups
 }
@@ -67,7 +67,7 @@ test "the bounds on the errors suit every bowl" {
 test "a wave fades to exactly zero" {
   physics = Physics(each(Bowl.all))
   var stretch = Stretch(50), soups = Soups()
-  stretch.jolt(0, 0, physics.kick, 100.0, -1.0)
+  stretch.jolt(Change(0, 0, 100.0, -1.0), physics.kick)
   for _ in 0..250 { soups.run(physics, edit stretch, _ => 1.0) }
   expect soups.slosh(physics, 0) == 0.0
 }

@@ -66,9 +66,11 @@ pub inline fn Strips.clear(edit self) { @carried = [0.0; lanes] }
 pub simd fn Strips.watch(edit self, stretch: Stretch, ruler: Ruler, now: Size) {
   hint.no_inline()
 
-  var peak = [F32(0); lanes], last_tick = [i32(0); lanes]
+  // The ticks are counted down in F32s, which hold any bar's length and need no overflow check.
+  var peak = [F32(0); lanes], left = [F32(0); lanes], full = [F32(0); lanes]
   for k in 0..lanes {
-    (peak[k], last_tick[k]) = (@carried[k], ruler.last_ticks[k] - i32(now))
+    (peak[k], left[k]) = (@carried[k], F32(ruler.last_ticks[k] - i32(now)))
+    full[k] = F32(ruler.ticks_per_bar[k]) - 1.0
   }
 
   for tick in 0..stretch.ticks {
@@ -81,9 +83,8 @@ pub simd fn Strips.watch(edit self, stretch: Stretch, ruler: Ruler, now: Size) {
 
     @running[tick] = peak
     for k in 0..lanes {
-      is_last = last_tick[k] == i32(tick)
-      peak[k] = if is_last { 0.0 } else { peak[k] }
-      last_tick[k] = if is_last { i32(tick) + ruler.ticks_per_bar[k] } else { last_tick[k] }
+      peak[k] = if left[k] == 0.0 { 0.0 } else { peak[k] }
+      left[k] = if left[k] == 0.0 { full[k] } else { left[k] - 1.0 }
     }
   }
 
@@ -104,26 +105,36 @@ pub simd fn Strips.draw(
   physics: Physics,
   emptied_in: Size?,
 ) -> Bool {
-  count = i32(scale.bar_count)
+  hint.no_inline()
 
   // The waves stop being watched once a bowl is empty, which may be partway through a bar.
+  count = scale.bar_count
   with_soup = if emptied_in is some(tick) {
-    i32(min((tick - 1) / scale.ticks_per_bar, count))
+    min((tick - 1) / scale.ticks_per_bar, count)
   } else {
     count
   }
 
   eighth = F32(8.0 / physics.rim)
   limit = F32(0.5 - rounding_error - 8.0 * physics.max_error() / physics.rim)
-  var row = [u8(0); row_size], doubts: u32 = 0
-  for k in 0..row_size {
-    height = @peaks[lane][k].sqrt() * eighth
-    capped = if height < 8.0 { height } else { 8.0 }
-    nearest = capped.round_half_even()
-    doubts |= u32(((capped - nearest).abs() > limit) & (i32(k) < with_soup))
-    wave = if height == F32.infinity() { F32(chart.spill_mark) } else { nearest }
-    rest = if i32(k) < count { F32(chart.empty_mark) } else { 0.0 }
-    row[k] = u8((if i32(k) < with_soup { wave } else { rest }).to_int_clamped(0, chart.empty_mark))
+  var row = [u8(0); row_size], doubts: u16 = 0
+  for first in 0..row_size by 16 {
+    var miss = [F32(0); 16], bar = [F32(0); 16]
+    for k in 0..16 {
+      height = @peaks[lane][first + k].sqrt() * eighth
+      capped = if height < 8.0 { height } else { 8.0 }
+      nearest = capped.round_half_even()
+      wave = if height == F32.infinity() { F32(chart.spill_mark) } else { nearest }
+      rest = if F32(first + k) < F32(count) { F32(chart.empty_mark) } else { 0.0 }
+      has_soup = F32(first + k) < F32(with_soup)
+      bar[k] = if has_soup { wave } else { rest }
+      miss[k] = if has_soup { (capped - nearest).abs() } else { 0.0 }
+    }
+
+    doubts |= masks.bitmask_x16(k => miss[k] > limit)
+    for k in 0..16 {
+      row[first + k] = u8(bar[k].to_int_clamped(0, chart.empty_mark))
+    }
   }
 
   for k in 0..max_bars { bars.all[k] = row[k] }
