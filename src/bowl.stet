@@ -116,7 +116,7 @@ pub inline fn Soup.advance(edit self) {
 }
 
 // The surface is a tilted plane, so its highest point on a round wall combines the two axes.
-inline fn Soup.crest_squared(self) -> F64 {
+pub inline fn Soup.crest_squared(self) -> F64 {
   @east.height * @east.height + @north.height * @north.height
 }
 

@@ -1,7 +1,7 @@
 // What's reported about a trip, in the units that it's reported in.
 import ./chart { Bars, Chart }
+import ./digits { fixed_units }
 import ./motion { Move, Position }
-import ./page { fixed_units }
 import ./trip { Robot, Setup, Trip }
 
 // How one robot did.

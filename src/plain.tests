@@ -1,6 +1,7 @@
 // The plain versions of the code that's been tuned, and trips to compare the two on.
 import ./chart { Bars, Chart }
 import ./motion { Command, Move, Position, millimeter }
+import ./page { Page }
 import ./report
 import ./tour { Route }
 import ./trip { Robot, Setup, Trip }
@@ -9,6 +10,14 @@ pub data ShortMove { command: Command, ticks: u8 }
 
 pub fn moves_of(short: [ShortMove]) -> List<Move> {
   short.first_items(20).map(move => Move { command: move.command, ticks: move.ticks })
+}
+
+// What `write` puts on a page, which starts with room for a report.
+pub fn written(write: fn(edit Page)) -> Text {
+  var page = Page()
+  page.make_room(1024)
+  write(edit page)
+  page.text().utf8_lossy()
 }
 
 fn csv_fields(robot: Robot) -> Text {

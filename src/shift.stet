@@ -21,7 +21,7 @@ const batch_rows = 2048
 // A batch with more rows than this is printed as it runs, so that they needn't fit in memory.
 const max_held_rows = 1 << 14
 
-const page_size = 1 << 16
+const page_size = 1 << 17
 
 // About how many rows of CSV a batch makes. A trip goes on for a while after its moves.
 fn rows_in(batch: Batch) -> Int { batch.ticks + 100 * batch.trips() }
@@ -38,6 +38,18 @@ pub data Shift { setup: Setup, detail: Detail }
 // The CSV has no totals, so its work leaves them empty.
 type Work = done(Page, Totals) | too_long_to_hold(Batch)
 
+// Pages that have been printed are filled again, which saves clearing new memory.
+type SparePages { spare: List<Page> = [] }
+
+fn SparePages.lend(edit self) -> Page { @spare.pop() else Page() }
+
+fn SparePages.give_back(edit self, take page: Page) {
+  page.clear()
+  @spare.push(page)
+}
+
+locked port Pages = SparePages { lend, give_back }
+
 // Prints the heading, which comes before any input is read.
 pub fn Shift.begin(self) {
   print(match @detail {
@@ -53,21 +65,24 @@ pub inline fn Shift.run<S: Owned, E: Copy>(
   take source: S,
   next: concurrent fn(edit S) -> Batch? fails E | io.Error,
 ) {
-  (totals, _) = cores.fold_stream(
-    source,
-    next,
-    :in_order,
-    Totals {},
-    (take batch) => @work_on(batch),
-    (edit so_far, take work) => so_far.add_all(@deliver(work)),
-  )
+  (totals, _) = with Pages = SparePages {} {
+    cores.fold_stream(
+      source,
+      next,
+      :in_order,
+      Totals {},
+      (take batch) => @work_on(batch),
+      (edit so_far, take work) => so_far.add_all(@deliver(work)),
+    )
+  }
 
   if @detail is not :ticks { print(totals.describe()) }
 }
 
 fn Shift.work_on(self, take batch: Batch) -> Work {
   if @detail is :ticks and rows_in(batch) > max_held_rows { return :too_long_to_hold(batch) }
-  var page = Page()
+  var page = Pages.lend()
+  if @detail is not :totals { page.reserve(400_000) }
   if @detail is :ticks {
     @write_rows(batch, edit page, (edit _) => {})
     return :done(page, Totals {})
@@ -77,20 +92,17 @@ fn Shift.work_on(self, take batch: Batch) -> Work {
   :done(page, totals)
 }
 
-fn Shift.deliver(self, work: Work) -> Totals {
-  match work {
+fn Shift.deliver(self, take work: Work) -> Totals {
+  match take work {
     :done(page, totals) => {
       print(page.text())
+      Pages.give_back(page)
       totals
     }
     :too_long_to_hold(batch) => {
       var page = Page()
-      @write_rows(batch, edit page, (edit full) => {
-        print(full.text())
-        full.clear()
-      })
-
-      print(page.text())
+      @write_rows(batch, edit page, print_page)
+      print_page(edit page)
       Totals {}
     }
   }
@@ -108,15 +120,22 @@ fn Shift.write_reports(self, batch: Batch, edit page: Page) -> Totals {
   totals
 }
 
-// Calls `on_full` after each row that leaves the page full.
+// Calls `on_full` after each tick that leaves the page full.
 fn Shift.write_rows<E>(self, batch: Batch, edit page: Page, on_full: fn(edit Page) fails E) {
   for index in 0..batch.trips() {
     var trip = Trip(@setup, Position {}), rows = TickRows(batch.earlier + index + 1)
     trip.run(batch.moves_of(index), now => {
-      rows.write(edit page, now)
+      rows.watch(edit page, now)
       if page.size >= page_size { on_full(edit page) }
     })
+
+    rows.flush(edit page)
   }
+}
+
+fn print_page(edit page: Page) {
+  print(page.text())
+  page.clear()
 }
 
 fn print(text: [u8]) { io.with_stdout(add => add(text)) }

@@ -1,9 +1,10 @@
 // Writes the report on one trip. Its columns line up with those of the totals.
 import arrays
 import ./chart { Bars }
+import ./digits { Piece, digit_count, fixed_units, put_piece }
 import ./motion { Position, millimeter, ticks_per_second }
 import ./outcome { Outcome, Score }
-import ./page { Page, Piece, digit_count, fixed_units }
+import ./page { Page }
 import ./report
 import ./tour { Route }
 
@@ -56,34 +57,34 @@ inline fn put_displacement(edit page: Page, to: Position) {
 }
 
 inline fn put_distance(edit page: Page, units: Int, directions: [Piece<16>; 2]) {
-  page.put_decimal(fixed_units((F64(units) / F64(1000 * millimeter)).abs(), 2), 2)
+  page.put_hundredths(fixed_units((F64(units) / F64(1000 * millimeter)).abs(), 2))
   page.put_piece(directions[Int(units < 0)])
 }
 
 inline fn put_score(edit page: Page, score: Score) {
-  put_hundredths(edit page, score.travel_ticks, 10)
+  put_column(edit page, score.travel_ticks, 10)
   page.put(" s ")
 
   // This rounds up, so that a few drops never show as nothing.
   tenths = score.lost.ceil_div(100)
-  digits = digit_count(tenths / 10)
-  page.put_spaces(10 - digits - (digits - 1) / 3)
+  count = digit_count(tenths / 10)
+  page.put_spaces(10 - count - (count - 1) / 3)
   page.put_with_commas(tenths / 10)
-  page.put_byte('.')
+  page.put(".")
   page.put_number(tenths % 10)
   page.put(" mL ")
 
   if score.slosh_left is some(slosh) {
-    put_hundredths(edit page, slosh, 8)
+    put_column(edit page, slosh, 8)
     page.put(" mm")
   } else {
     page.put("    no soup")
   }
 }
 
-inline fn put_hundredths(edit page: Page, hundredths: Size, width: Int) {
+inline fn put_column(edit page: Page, hundredths: Size, width: Int) {
   page.put_spaces(width - 3 - digit_count(hundredths / 100))
-  page.put_decimal(hundredths, 2)
+  page.put_hundredths(hundredths)
 }
 
 const bar_kinds = chart.empty_mark + 1
@@ -95,9 +96,16 @@ const pairs: [Piece<8>; bar_kinds * bar_kinds] = arrays.filled_by(both => {
 
 // It writes the whole row, and takes back the spaces that are past its end.
 inline fn put_bars(edit page: Page, bars: Bars) {
-  page.put_pieces(chart.max_bars / 2, at => {
-    pairs[Int(bars.all[2 * at]) * bar_kinds + bars.all[2 * at + 1]]
-  })
+  page.write_into(4 * chart.max_bars, (edit room) => {
+    var at: Size = 0
+    for pair in 0..chart.max_bars / 2 {
+      at = put_piece(
+        edit room,
+        at,
+        pairs[Int(bars.all[2 * pair]) * bar_kinds + bars.all[2 * pair + 1]],
+      )
+    }
 
-  page.take_back(chart.max_bars - bars.size)
+    at - (chart.max_bars - bars.size)
+  })
 }

@@ -2,9 +2,7 @@ import ./plain { ShortMove }
 import ./trip { Setup }
 
 fn text_of(number: Size, route: Route?, made: Outcome) -> Text {
-  var page = Page()
-  write(edit page, number, route, made)
-  page.text().utf8_lossy()
+  plain.written((edit page) => write(edit page, number, route, made))
 }
 
 test "a report is the plain one" (
@@ -28,10 +26,7 @@ test "figures of any size are in the plain columns" (time: u32, lost: u32, slosh
 }
 
 fn displacement(to: Position) -> Text {
-  var page = Page()
-  page.make_room(max_report_size)
-  put_displacement(edit page, to)
-  page.text().utf8_lossy()
+  plain.written((edit page) => put_displacement(edit page, to))
 }
 
 test "a displacement names its directions" {
