@@ -2,6 +2,8 @@
 import ./motion { Move }
 import ./tour { Route }
 
+const max_reserved = 1 << 17
+
 pub type Batch {
   // How many trips came before these.
   pub readonly earlier: Size = 0,
@@ -50,6 +52,11 @@ pub fn Batch.end_trip(edit self, route: Route? = none) {
 // Takes out the finished trips, if there are any.
 pub fn Batch.take_trips(edit self) -> Batch? {
   finished = try @ends.last()
-  rest = Batch { earlier: @earlier + @trips(), moves: @moves.split_off(finished) }
+  var rest = Batch { earlier: @earlier + @trips() }
+
+  // The next batch is likely to be as large, and growing by steps would leave freed memory behind.
+  rest.moves.reserve_exact(min(finished + finished / 8, max_reserved))
+  rest.moves.extend(@moves[finished..])
+  @moves.truncate(finished)
   replace(edit self, rest)
 }

@@ -23,6 +23,9 @@ const max_held_rows = 1 << 14
 
 const page_size = 1 << 17
 
+// This is enough for most batches' text.
+const page_room = 400_000
+
 // About how many rows of CSV a batch makes. A trip goes on for a while after its moves.
 fn rows_in(batch: Batch) -> Int { batch.ticks + 100 * batch.trips() }
 
@@ -59,21 +62,37 @@ pub fn Shift.begin(self) {
   })
 }
 
+// A source of batches, and one that has been taken from it already.
+type Feed<S> { source: S, first: Batch? = none }
+
 // Runs the batches that `next` takes from `source`. If that fails, the earlier ones are printed.
 pub inline fn Shift.run<S: Owned, E: Copy>(
   self,
   take source: S,
   next: concurrent fn(edit S) -> Batch? fails E | io.Error,
 ) {
-  (totals, _) = with Pages = SparePages {} {
-    cores.fold_stream(
-      source,
-      next,
-      :in_order,
-      Totals {},
-      (take batch) => @work_on(batch),
-      (edit so_far, take work) => so_far.add_all(@deliver(work)),
-    )
+  var feed = Feed { source }, totals = Totals {}
+  with Pages = SparePages {} {
+    // Starting the other cores takes longer than a small batch does.
+    while next(edit feed.source) is some(batch) {
+      if @detail.is_full(batch) {
+        feed.first = batch
+        break
+      }
+
+      totals.add_all(@deliver(@work_on(batch)))
+    }
+
+    if feed.first is not none {
+      totals = cores.fold_stream(
+        feed,
+        (edit rest) => rest.first.take() else next(edit rest.source),
+        :in_order,
+        totals,
+        (take batch) => @work_on(batch),
+        (edit so_far, take work) => so_far.add_all(@deliver(work)),
+      ).0
+    }
   }
 
   if @detail is not :ticks { print(totals.describe()) }
@@ -82,7 +101,7 @@ pub inline fn Shift.run<S: Owned, E: Copy>(
 fn Shift.work_on(self, take batch: Batch) -> Work {
   if @detail is :ticks and rows_in(batch) > max_held_rows { return :too_long_to_hold(batch) }
   var page = Pages.lend()
-  if @detail is not :totals { page.reserve(400_000) }
+  if @detail is not :totals and @detail.is_full(batch) { page.reserve(page_room) }
   if @detail is :ticks {
     @write_rows(batch, edit page, (edit _) => {})
     return :done(page, Totals {})
