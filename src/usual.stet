@@ -1,6 +1,6 @@
 // A quick reader for moves in their usual form, such as "northeast 0.25 80" or "wait 1.5". That has
-// single spaces, no comment, and at most eight bytes after its first word. It reads a block of
-// lines side by side, one in each lane, and leaves any others to the full parser.
+// single spaces, no comment, and a time of under ten seconds. It reads a block of lines side by
+// side, one in each lane, and leaves any others to the full parser.
 import masks
 import ./motion { Command, Heading, Move, top_speed }
 
@@ -9,7 +9,7 @@ const max_lines = 64
 // The lines' ends are looked for in this many bytes at a time.
 const step = 64
 
-// A line's first 13 bytes and its last 8 are loaded, however short it is.
+// A line's first 16 bytes and its last 8 are loaded, however short it is.
 const margin = 16
 
 pub type Block {
@@ -31,22 +31,32 @@ pub simd fn Block.read(edit self, text: [u8], start: Size) {
   var firsts = [u64(0); max_lines], seconds = [u64(0); max_lines], lasts = [u64(0); max_lines]
   for line in 0..@count {
     head = text[@starts[line]..@starts[line] + margin]
-    (firsts[line], seconds[line]) = (head.load_le64(0), head.load_le64(5))
+    (firsts[line], seconds[line]) = (head.load_le64(0), head.load_le64(8))
     lasts[line] = text.load_le64(@starts[line + 1] - 9)
   }
 
-  var parsed = [u64(0); max_lines]
+  var easts = [i32(0); max_lines], norths = [i32(0); max_lines]
+  var ticks = [u32(0); max_lines], is_usual = [u32(0); max_lines]
   for line in 0..max_lines {
-    size = u64(@starts[line + 1]) -% u64(@starts[line]) -% 1
-    parsed[line] = parse(firsts[line], seconds[line], lasts[line], size)
+    parsed = parse(Line {
+      head: [low(firsts[line]), high(firsts[line]), low(seconds[line]), high(seconds[line])],
+      tail: [low(lasts[line]), high(lasts[line])],
+      size: u32.wrap(min(@starts[line + 1] - @starts[line] - 1, 255)),
+    })
+
+    (easts[line], norths[line]) = (i32.wrap(parsed.east), i32.wrap(parsed.north))
+    (ticks[line], is_usual[line]) = (parsed.ticks, parsed.usual)
   }
 
-  @usual = masks.bitmask_x64(line => parsed[line] != 0)
+  @usual = masks.bitmask_x64(line => is_usual[line] != 0)
   for line in 0..@count {
-    command = Command { east: i16.wrap(parsed[line]), north: i16.wrap(parsed[line] >> 16) }
-    @moves[line] = Move { command, ticks: u32(parsed[line] >> 32) }
+    command = Command { east: i16(easts[line]), north: i16(norths[line]) }
+    @moves[line] = Move { command, ticks: ticks[line] }
   }
 }
+
+inline fn low(bytes: u64) -> u32 { u32.wrap(bytes) }
+inline fn high(bytes: u64) -> u32 { u32.wrap(bytes >> 32) }
 
 inline fn Block.find_lines(edit self, text: [u8], start: Size) {
   var at = start, count = 0
@@ -70,83 +80,77 @@ inline fn take_first(edit mask: u64) -> Int {
   first
 }
 
-// From here on, everything is a u64 and nothing branches, so it all stays in one kind of vector. A
-// condition is all ones or all zeros. The numbers wrap only on lines that turn out not to be usual.
-inline fn all_if(condition: Bool) -> u64 {
-  if condition { u64.max_value() } else { 0 }
+// A line's first 16 bytes and its last 8, four at a time.
+type Line { head: [u32; 4], tail: [u32; 2], size: u32 }
+
+// The command's parts are in two's complement, and are 0 if the line isn't usual.
+type Parsed { usual: u32, east: u32, north: u32, ticks: u32 }
+
+// A condition as all ones or all zeros.
+inline fn all_if(condition: Bool) -> u32 {
+  if condition { u32.max_value() } else { 0 }
 }
 
-fn packed(word: Str) -> u64 { word.bytes.load_le64_padded() }
+inline fn spells(bytes: u32, text: Str) -> u32 { all_if(bytes == text.bytes.load_le32(0)) }
 
-const east_word = packed("east ")
-const west_word = packed("west ")
-const wait_word = packed("wait ")
-const north_word = packed("north")
-const south_word = packed("south")
-const five_bytes: u64 = 0xff_ffff_ffff
+// The four bytes that begin `skipped` bytes into `first`.
+inline fn straddle(first: u32, second: u32, skipped: Int) -> u32 {
+  (first >> (8 * skipped)) | (second <<% (32 - 8 * skipped))
+}
+
+// XORing with this turns digits into their values.
+const zeros: u32 = 0x3030_3030
 
 // What a speed in cm/s is multiplied by to give one axis's mm/s, in 65,536ths.
-const straight_part: u64 = 10 << 16
-const diagonal_part = u64((Heading.northeast.eastward << 16).ceil_div(1000))
+const straight_part: u32 = 10 << 16
+const diagonal_part = u32((Heading.northeast.eastward << 16).ceil_div(1000))
 
-// Takes the eight bytes at a line's start, at its sixth byte and at its end. Returns the command's
-// two parts and then the ticks, from the low bits up, or 0 if the line isn't usual.
-inline fn parse(first: u64, second: u64, last: u64, size: u64) -> u64 {
-  (one, two) = (first & five_bytes, second & five_bytes)
-  (north, south) = (all_if(one == north_word), all_if(one == south_word))
-  (wait, along) = (all_if(one == wait_word), north | south)
-  across = (two & along) | (one & ~along)
-  (east, west) = (all_if(across == east_word), all_if(across == west_word))
+// Everything here is a u32 and nothing branches, so it all stays in one kind of vector. Numbers
+// wrap only as bits or in two's complement, or on a line that turns out not to be usual.
+inline fn parse(line: Line) -> Parsed {
+  (first, second, third) = (line.head[0], line.head[1], line.head[2])
+  (north, south, wait) = (spells(first, "nort"), spells(first, "sout"), spells(first, "wait"))
+  along = north | south
+  across = if along != 0 { straddle(second, third, 1) } else { first }
+  (east, west) = (spells(across, "east"), spells(across, "west"))
   diagonal = along & (east | west)
-  var usual = wait | east | west | (along & all_if(second & 0xff == ' '))
 
-  has_return = last >> 56 == '\r'
-  ending = if has_return { last <<% 8 } else { last }
+  // Here the eight bytes in `near` and `far` begin with a long word's last letter, or else with a
+  // short word's space.
+  (near, far) = if diagonal != 0 { (third, line.head[3]) } else { (second, third) }
+  space = if along != 0 { near >> 8 } else { near }
+  var usual = (along & all_if(second & 0xff == 'h')) | (~along & (wait | east | west))
+  usual &= all_if(space & 0xff == ' ')
+
+  time = zeros ^ (if along != 0 { straddle(near, far, 2) } else { straddle(near, far, 1) })
+  (whole, tenths, hundredths) = (time & 0xff, (time >> 16) & 0xff, time >> 24)
+  has_point = all_if((time >> 8) & 0xff == '.' ^ '0')
+  has_hundredths = has_point & all_if(hundredths < 10)
+  usual &= all_if(whole < 10) & (~has_point | all_if(tenths < 10))
+  ticks = 100 * whole + 10 * (tenths & has_point) + (hundredths & has_hundredths)
+
+  // What's left at the line's end has to be nothing, or a space and up to three digits.
+  has_return = all_if(line.tail[1] >> 24 == '\r')
+  (before, last) = (line.tail[0], line.tail[1])
+  ending = zeros ^ (if has_return != 0 { straddle(before, last, 3) } else { last })
   word_size = 5 + (along & 1) + (diagonal & 4)
-  unused = word_size + 8 -% size
-  usual &= all_if(unused < (if has_return { 7 } else { 8 })) & all_if((ending >> 56) ^ '0' < 10)
-  var rest = Rest { bytes: ~(ending ^ zeros) >> Int(((unused +% u64(has_return)) & 7) * 8) }
+  time_size = 1 + (has_point & 2) + (has_hundredths & 1)
+  left = line.size -% (word_size + time_size + (has_return & 1))
+  spare_bits = Int(((4 -% left) & 3) * 8)
+  digits = ending & (u32(0xffff_ff00) <<% spare_bits)
+  has_speed = all_if(left -% 2 <= 2)
+    & all_if((ending >> spare_bits) & 0xff == ' ' ^ '0')
+    & all_if(((digits +% 0x7676_7676) | digits) & 0x8080_8080 == 0)
+    & ~wait
+  typed = 100 * ((digits >> 8) & 0xff) + 10 * ((digits >> 16) & 0xff) + (digits >> 24)
+  speed = if left == 0 { motion.walking_speed / 10 } else { typed }
+  usual &= (all_if(left == 0) | has_speed) & all_if(speed -% 1 < top_speed / 10)
 
-  var seconds: u64 = 0, tenths: u64 = 0, hundredths: u64 = 0, typed: u64 = 0
-  usual &= rest.take_digit(edit seconds)
-  _ = rest.take_digit(edit seconds)
-  has_point = rest.skip('.')
-  usual &= ~(has_point ^ rest.take_digit(edit tenths))
-  _ = rest.take_digit(edit hundredths)
-  has_speed = rest.skip(' ')
-  _ = rest.take_digit(edit typed)
-  _ = rest.take_digit(edit typed)
-  _ = rest.take_digit(edit typed)
-
-  // Without a space before them, those digits are more decimals, which have to be zeros.
-  speed = typed | (~has_speed & (motion.walking_speed / 10))
-  usual &= all_if(rest.bytes == 0) & (has_speed | all_if(typed == 0)) & ~(has_speed & wait)
-  usual &= all_if(speed -% 1 < top_speed / 10)
-
-  part = ((speed & 127) * (if diagonal != 0 { diagonal_part } else { straight_part })) >> 16
-  eastward = ((part & east) -% (part & west)) & 0xffff
-  northward = ((part & north) -% (part & south)) & 0xffff
-  ticks = ten_times(ten_times(seconds) +% tenths) +% hundredths
-  usual & (eastward | (northward << 16) | (ticks <<% 32))
+  part = ((speed & usual) *% (if diagonal != 0 { diagonal_part } else { straight_part })) >> 16
+  Parsed {
+    usual,
+    east: (part & east) -% (part & west),
+    north: (part & north) -% (part & south),
+    ticks,
+  }
 }
-
-const zeros = packed("00000000")
-
-// What's left of a line, from the low byte up. Each byte is XORed with '0' and inverted, so that
-// the zeros after the end aren't taken for anything.
-type Rest { bytes: u64 }
-
-inline fn Rest.skip(edit self, byte: u8) -> u64 {
-  is_there = @bytes & 0xff == u64(~(byte ^ '0'))
-  @bytes = if is_there { @bytes >> 8 } else { @bytes }
-  all_if(is_there)
-}
-
-inline fn Rest.take_digit(edit self, edit number: u64) -> u64 {
-  value = ~@bytes & 0xff
-  @bytes = if value < 10 { @bytes >> 8 } else { @bytes }
-  number = if value < 10 { ten_times(number) +% value } else { number }
-  all_if(value < 10)
-}
-
-inline fn ten_times(number: u64) -> u64 { (number <<% 3) +% (number <<% 1) }
