@@ -94,7 +94,7 @@ pub fn Reader.add_lines(edit self, text: [u8], is_enough: fn(Batch) -> Bool) -> 
     var line = 0
     while line < block.count {
       end = min(line + (~(block.usual >> line)).trailing_zeros(), block.count)
-      @add_moves(block.moves[line..end])
+      if end > line { @add_moves(block.moves[line..end]) }
       if end == block.count { break }
       line = end + 1
       @add(parse_line(text[block.starts[end]..block.starts[line] - 1]))
