@@ -2,6 +2,7 @@
 import ./motion { Move }
 import ./tour { Route }
 
+// One huge trip doesn't make the next batch set aside room for more moves than this.
 const max_reserved = 1 << 17
 
 pub type Batch {

@@ -82,6 +82,8 @@ pub fn Game.tick(edit self) {
 pub fn Game.is_at_table(self) -> Bool { room.can_serve(@order, @trip.raw.position) }
 
 fn Game.serve(edit self) {
+  proved require @trip.shaped.position == @trip.raw.position
+
   @totals.add(Outcome.of(@trip))
   @served = @order
   @order = tour.next_table(edit @rng, @served)

@@ -21,6 +21,7 @@ const batch_rows = 2048
 // A batch with more rows than this is printed as it runs, so that they needn't fit in memory.
 const max_held_rows = 1 << 14
 
+// Those rows are printed once there are this many bytes of them.
 const page_size = 1 << 17
 
 // This is enough for most batches' text.
