@@ -42,7 +42,8 @@ pub fn Convoy.new(setup: Setup, is_charted: Bool) -> Convoy {
 
 // Makes up to a trip for each lane, and puts each outcome at its trip's place in `outcomes`.
 // Returns a bit for each lane that was too close to call, whose outcome has yet to be worked out.
-pub simd fn Convoy.run(edit self, batch: Batch, plans: [Plan], edit outcomes: [Outcome]) -> u32 {
+// It's not a `simd fn`, so that those that it calls aren't inlined, and each has every register.
+pub fn Convoy.run(edit self, batch: Batch, plans: [Plan], edit outcomes: [Outcome]) -> u32 {
   require plans.size <= lanes
 
   gap = @impulses.gap
@@ -109,7 +110,7 @@ inline fn Convoy.add_impulse(edit self, slot: Int, weight: Int) {
 }
 
 // Notes the slosh of the robots that stopped in the stretch before `end`. It has only faded since.
-inline fn Convoy.note_stops(self, edit robots: Robots, stops: [i32; lanes], end: Int) {
+simd fn Convoy.note_stops(self, edit robots: Robots, stops: [i32; lanes], end: Int) {
   (from, to) = (i32(end - @impulses.gap), i32(end))
   each_lane(masks.bitmask_x32(k => (from <= stops[k]) & (stops[k] < to)), lane => {
     robots.slosh_left[lane] = robots.soups.slosh(@physics, lane) * @fades[end - stops[lane]]

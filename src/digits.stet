@@ -1,7 +1,5 @@
 // Writes numbers from tables, several bytes at a time. Each `put` function takes the place to write
 // at, and returns the end of what it wrote. It may scribble up to 32 bytes past that.
-import arrays
-import hint
 
 // A piece of text that's copied in one go.
 pub type Piece<n> { bytes: [u8; n], size: u8 } where size <= n
@@ -18,11 +16,18 @@ pub inline fn put_piece<n>(edit out: [u8], at: Size, piece: Piece<n>) -> Size {
   at + piece.size
 }
 
-const small_numbers: [Piece<4>; 1000] = arrays.filled_by(number => Piece("{number}"))
+// An array's size is known as the program is built, so indexing one seldom needs a guard.
+pub fn tabulate<T: Plain, n>(entry: fn(Int) -> T) -> [T; n] {
+  var entries = [entry(0); n]
+  for at in 1..n { entries[at] = entry(at) }
+  entries
+}
+
+const small_numbers: [Piece<4>; 1000] = tabulate(number => Piece("{number}"))
 
 // Each number below 1,000 as three digits, between a point and a comma.
 const thousandths: [u64; 1000] =
-  arrays.filled_by(number => { ".{number.zero_pad(3)},".bytes.load_le64_padded() })
+  tabulate(number => ".{number.zero_pad(3)},".bytes.load_le64_padded())
 
 // Writes the last `count` of a small number's three digits.
 pub inline fn put_last_digits(edit out: [u8], at: Size, number: Int, count: Int) -> Size {
@@ -37,13 +42,10 @@ pub inline fn put_number(edit out: [u8], at: Size, number: Size) -> Size {
     return put_last_digits(edit out, end, number % 1000, 3)
   }
 
-  hint.cold_path()
   put_piece(edit out, at, large_number(number))
 }
 
 fn large_number(number: Size) -> Piece<24> {
-  hint.no_inline()
-
   var bytes = [u8(0); 24]
   thousands = put_number(edit bytes, 0, number / 1000)
   size = put_last_digits(edit bytes, thousands, number % 1000, 3)

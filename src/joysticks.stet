@@ -1,5 +1,4 @@
 // Plays a trip's moves in each lane, as the changes of command in each stretch of time.
-import hint
 import masks
 import ./batch { Batch }
 import ./motion { Command, Move, Position, fine }
@@ -84,7 +83,6 @@ pub simd fn Joysticks.read(
   ticks: Ticks,
   edit changes: List<Change>,
 ) {
-  hint.no_inline()
   changes.clear()
   end = i32(now + ticks)
 

@@ -141,7 +141,8 @@ fn Shift.write_reports(self, batch: Batch, edit page: Page) -> Totals {
 }
 
 // Calls `on_full` after each tick that leaves the page full.
-fn Shift.write_rows<E>(self, batch: Batch, edit page: Page, on_full: fn(edit Page) fails E) {
+// Being `simd` gets it the newer processors' instructions.
+simd fn Shift.write_rows<E>(self, batch: Batch, edit page: Page, on_full: fn(edit Page) fails E) {
   for index in 0..batch.trips() {
     var trip = Trip(@setup, Position {}), rows = TickRows(batch.earlier + index + 1)
     trip.run(batch.moves_of(index), now => {

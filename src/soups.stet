@@ -3,7 +3,6 @@
 // A lane loses exactly the drops that a `bowl.Soup` would, or else it's marked as doubtful, and the
 // caller has to ask a Soup. Its arithmetic is cheaper and rounds differently, so before it decides
 // anything, it checks that the largest error couldn't have changed the answer.
-import hint
 import masks
 import ./bowl { Bowl }
 import ./motion { ticks_per_second }
@@ -172,8 +171,12 @@ pub fn Soups.new() -> Soups { Soups {} }
 // age as a wave would be.
 pub inline fn Soups.run(edit self, physics: Physics, edit stretch: Stretch, stir: fn(Lane) -> F64) {
   // A spill doesn't change the wave, so all of the waves can come first.
-  risky = @swing(physics, edit stretch)
-  if risky != 0 { @spill(physics, edit stretch, risky, stir) }
+  var risky = @swing(physics, edit stretch)
+  while risky != 0 {
+    (tick, unsure) = @spill(physics, edit stretch, edit risky)
+    each_lane(unsure, lane => @spill_closely(physics, edit stretch, tick, lane, stir(lane)))
+  }
+
   @ticks += stretch.ticks
 
   // No wave can fade from negligible to subnormal between two of these.
@@ -182,8 +185,6 @@ pub inline fn Soups.run(edit self, physics: Physics, edit stretch: Stretch, stir
 
 // Returns a bit for each tick in which some lane may spill.
 simd fn Soups.swing(edit self, physics: Physics, edit stretch: Stretch) -> u64 {
-  hint.no_inline()  // It needs every register.
-
   var safe_squared = [0.0; lanes], now = Heights {}, before = Heights {}, risky: u64 = 0
   for k in 0..lanes { safe_squared[k] = @safe_squared(physics, k) }
   now.assign(@now)
@@ -213,21 +214,20 @@ inline fn Soups.safe_squared(self, physics: Physics, lane: Lane) -> F64 {
   safe * safe
 }
 
+// Takes ticks from `risky` and spills their soup. It stops at one that an F32 can't call, or that
+// empties a bowl, and returns that tick and the lanes that it has left undone.
 simd fn Soups.spill(
   edit self,
   physics: Physics,
   edit stretch: Stretch,
-  risky: u64,
-  stir: fn(Lane) -> F64,
-) {
-  hint.no_inline()
-
+  edit risky: u64,
+) -> (Size, u32) {
   (rim, fall, served) = (F32(physics.rim), F32(physics.fall), F32(physics.served))
-  var lost = [F32(0); lanes], ticks_left = risky
+  var lost = [F32(0); lanes], tick: Size = 0
   for k in 0..lanes { lost[k] = @lost[k] }
-  for _ in 0..risky.count_ones() {
-    tick = masks.first_set_bit(ticks_left)
-    ticks_left = masks.clear_first_set_bit(ticks_left)
+  while risky != 0 {
+    tick = masks.first_set_bit(risky)
+    risky = masks.clear_first_set_bit(risky)
 
     // The crest is taken at its highest. The true flow is then at most `flow`, and at least that
     // less its slope times twice the error. If `slack` is negative, a whole number is in between.
@@ -244,39 +244,37 @@ simd fn Soups.spill(
     }
 
     unsure = masks.bitmask_x32(k => (head[k] > 0.0) & ((slack[k] < 0.0) | (after[k] >= served)))
+    stretch.spills[tick] = masks.bitmask_x32(k => head[k] > 0.0)
     if unsure != 0 {
-      hint.cold_path()
-      var before = [F32(0); lanes]
-      for k in 0..lanes { (before[k], @lost[k]) = (lost[k], after[k]) }
-      each_lane(unsure, k => {
-        @spill_closely(physics, k, stretch.crests_squared[tick][k], before[k], stir(k), tick)
-      })
+      for k in 0..lanes {
+        @lost[k] = if (unsure >> k) & 1 == 1 { lost[k] } else { after[k] }
+      }
 
-      for k in 0..lanes { after[k] = @lost[k] }
+      return (tick, unsure)
     }
 
-    stretch.spills[tick] = masks.bitmask_x32(k => after[k] > lost[k])
     lost = after
   }
 
   for k in 0..lanes { @lost[k] = lost[k] }
+  (tick, 0)
 }
 
-// Works out one lane's spill again, in F64.
+// Works out one lane's spill in F64.
 inline fn Soups.spill_closely(
   edit self,
   physics: Physics,
-  lane: Lane,
-  crest_squared: F64,
-  had_lost: F32,
-  stir: F64,
+  edit stretch: Stretch,
   tick: Size,
+  lane: Lane,
+  stir: F64,
 ) {
   error = (base_error + calm_error * stir) * physics.millimeter
-  head = crest_squared.sqrt() - physics.headroom(had_lost)
+  head = stretch.crests_squared[tick][lane].sqrt() - @headroom(physics, lane)
   drops = drops_over(head - error)
   if drops_over(head + error) != drops { @doubtful |= u32(1) << lane }
-  @lost[lane] = had_lost + F32(drops)
+  if drops == 0.0 { stretch.spills[tick] &= ~(u32(1) << lane) }
+  @lost[lane] += F32(drops)
   if @lost[lane] >= F32(physics.served) {
     (@lost[lane], @last_drops[lane]) = (F32.infinity(), @ticks + tick + 1)
     @empty |= u32(1) << lane

@@ -1,5 +1,4 @@
 // Charts each lane's waves, as a `chart.Strip` does for one bowl.
-import hint
 import masks
 import ./chart { Bars, Scale, max_bars }
 import ./soups { Lane, Narrow, Physics, Stretch, Ticks, each_lane, lanes, max_stretch }
@@ -28,7 +27,7 @@ pub inline fn Ruler.is_done(self) -> Bool {
 
 // Moves past the stretch that begins at `now`. For each bar that ends in it, this calls `visit`
 // with the lane, the bar's number and its last tick within the stretch.
-pub inline fn Ruler.each_ended_bar(edit self, now: Size, ticks: Ticks, visit: fn(Lane, Int, Int)) {
+pub simd fn Ruler.each_ended_bar(edit self, now: Size, ticks: Ticks, visit: fn(Lane, Int, Int)) {
   end = i32(now + ticks)
   loop {
     ended = masks.bitmask_x32(k => @last_ticks[k] < end)
@@ -64,8 +63,6 @@ pub inline fn Strips.clear(edit self) { @carried = [0.0; lanes] }
 
 // Call this after each stretch, and then `end_bar` for the bars that ended in it.
 pub simd fn Strips.watch(edit self, stretch: Stretch, ruler: Ruler, now: Size) {
-  hint.no_inline()
-
   // The ticks are counted down in F32s, which hold any bar's length and need no overflow check.
   var peak = [F32(0); lanes], left = [F32(0); lanes], full = [F32(0); lanes]
   for k in 0..lanes {
@@ -105,8 +102,6 @@ pub simd fn Strips.draw(
   physics: Physics,
   emptied_in: Size?,
 ) -> Bool {
-  hint.no_inline()
-
   // The waves stop being watched once a bowl is empty, which may be partway through a bar.
   count = scale.bar_count
   with_soup = if emptied_in is some(tick) {

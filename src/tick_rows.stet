@@ -3,7 +3,6 @@
 //
 // A tick only notes its figures. They're written a run at a time, for as long as neither robot's
 // velocity changes, since one loop that did both would run out of registers.
-import hint
 import ./digits { Piece, fixed_units, put_number, put_piece, put_thousandths_field }
 import ./motion { Velocity, fine }
 import ./page { Page }
@@ -98,7 +97,6 @@ pub inline fn TickRows.watch(edit self, edit page: Page, trip: Trip) {
   if @noted == max_run
       or trip.raw.velocity != @raw.velocity
       or trip.shaped.velocity != @shaped.velocity {
-    hint.cold_path()
     @flush(edit page)
     @raw.set_velocity(trip.raw.velocity, edit @scratch)
     @shaped.set_velocity(trip.shaped.velocity, edit @scratch)
@@ -110,8 +108,6 @@ pub inline fn TickRows.watch(edit self, edit page: Page, trip: Trip) {
 }
 
 pub simd fn TickRows.flush(edit self, edit page: Page) {
-  hint.no_inline()
-
   (raw_waves, shaped_waves) = (@raw.waves(@noted), @shaped.waves(@noted))
   page.write_into(@noted * max_row_size, (edit room) => {
     var size: Size = 0

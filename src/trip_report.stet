@@ -1,5 +1,4 @@
 // Writes the report on one trip. Its columns line up with those of the totals.
-import arrays
 import ./chart { Bars }
 import ./digits { Piece, digit_count, fixed_units, put_piece }
 import ./motion { Position, millimeter, ticks_per_second }
@@ -90,7 +89,7 @@ inline fn put_column(edit page: Page, hundredths: Size, width: Int) {
 const bar_kinds = chart.empty_mark + 1
 
 // The text of each pair of bars.
-const pairs: [Piece<8>; bar_kinds * bar_kinds] = arrays.filled_by(both => {
+const pairs: [Piece<8>; bar_kinds * bar_kinds] = digits.tabulate(both => {
   Piece("{chart.symbol(u8(both / bar_kinds))}{chart.symbol(u8(both % bar_kinds))}")
 })
 
