@@ -96,3 +96,11 @@ test "a convoy is sure of ordinary trips" {
   var made = List.filled(lanes, Outcome {})
   expect convoy.run(batch, List.filled_by(lanes, trip => Plan(batch, trip)), edit made) == 0
 }
+
+test "a trip that's too close to call is left to the plain code" {
+  close = [east(833, 21)].list()
+  batch = batch_of([[east(500, 30)], close, [east(-500, 31)], [east(50, 32)], [east(5, 33)]])
+  var convoy = Convoy(Setup {}, is_charted: false), made = List.filled(5, Outcome {})
+  expect convoy.run(batch, List.filled_by(5, trip => Plan(batch, trip)), edit made) == 1 << 1
+  expect_plain_outcomes(Setup {}, batch)
+}
