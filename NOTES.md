@@ -14,6 +14,8 @@
    that the same change of speed raises without it.
 5. Soup spills whenever it tops the rim and never otherwise, and no more is lost than was served.
 6. Millions of ticks run in seconds, and the shaper needs no more memory for a longer trip.
+7. A trip's report is exactly what running it alone, a tick at a time, would give. It doesn't depend
+   on the trips around it, the number of cores or the processor.
 
 ## Other rules
 - A robot takes up a new velocity at once, with no limit on its acceleration.
@@ -23,7 +25,8 @@
 - An empty bowl shows "no soup" and no waves. The CSV still gives its oscillator's height.
 - Soup lost is rounded up to 0.1 mL, so a spill never shows as none.
 - `drive` runs on an open floor, with no tables or walls. `play` and `tour` are in the dining room.
-- `drive` reports each trip as it ends, skips one with no lines, and stops at the first bad line.
+- `drive` reports each trip as it ends, after waiting up to 5 ms for more from a pipe or a terminal.
+  It skips a trip with no lines, and stops at the first bad line, after the trips before it.
 - A typed trip can last up to about 37 years, which is what the exact odometer holds at top speed.
 - `tour` drives each leg at 25 to 90 cm/s, and waits up to half a second at each corner.
 - In `play`, a bumper releases the joystick when the raw robot comes within 30 cm of anything. A

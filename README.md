@@ -8,7 +8,7 @@ Each trip is run both raw and shaped, to show what that saves and what it costs.
     tmp/main play                                     # drive it yourself, in an 80 by 24 terminal
     tmp/main tour                                     # four generated trips between the tables
     tmp/main tour --tuning 150                        # the same, with a badly tuned shaper
-    tmp/main tour --trips 100000 --print totals       # 100 million ticks, in about 2 seconds
+    tmp/main tour --trips 100000 --print totals       # 100 million ticks, in about 0.04 seconds
     printf 'east 3\nnorth 1.5 40\n' | tmp/main drive  # typed moves
 
 The last one reports:
@@ -49,8 +49,33 @@ takes three multiplications for each axis, and one ring buffer of 512 bytes. The
 (src/bowl.stet) is the slowest wave of a round bowl, with 3% damping, and pours over the rim as
 water does over a weir.
 
+That plain code, a tick at a time (src/trip.stet), defines every answer. It runs `play`, the CSV,
+and any trip that has too few others of its length beside it. The rest of `drive` and `tour` goes
+faster, and prints the same:
+- Trips are cut into batches, which run on all cores and are printed in order (src/shift.stet).
+- A *convoy* runs 32 trips side by side in vector lanes (src/convoy.stet). It convolves the
+  joystick's changes with the same impulses, and keeps only the latest of them.
+- A convoy's soup uses cheaper arithmetic, with a bound on its error (src/soups.stet). If a drop, a
+  bar or a printed digit is within that bound of changing, the trip is made again by the plain
+  code. That's about one trip in a thousand on a tour, and one in a hundred in a rough log.
+- Lines such as `east 0.25 40` are parsed 64 at a time (src/usual.stet).
+
+## Speed
+These are for four cores with AVX-512, with the output thrown away. They took up to 1.8 times as
+long when the machine was busy. Writing the CSV's 500 MB to a file doubles its time.
+
+| Load | Time | Memory |
+|-|-|-|
+| `tour --trips 200000 --print totals` | 0.07 s | 4 MB |
+| `tour --trips 200000` | 0.10 s | 6 MB |
+| `tour --trips 10000 --print ticks` | 0.07 s | 5 MB |
+| `drive`, with 5 million lines in 20,000 trips | 0.06 s | 8 MB |
+
+One long trip uses one core, at about 15 ns a tick. `STET_CORES=1` keeps any run to one core.
+
 ## What's proved
-- The three weights are never negative, and sum to exactly one.
+The three weights are never negative, and sum to exactly one. The rest is proved of the plain code,
+and not of a convoy:
 - At every tick, the shaped robot's velocity is the convolution of the commands with the impulses.
 - That velocity is never faster than the fastest of the three commands that it blends.
 - Once the joystick is released and the shaper has finished, both robots are at exactly the same spot.
@@ -58,6 +83,10 @@ water does over a weir.
 - No more soup is lost than was served.
 
 ## What's only tested
+- A convoy reports just what the plain code does. Its bound on errors was worked out by hand. It
+  adds up only the raw robot's position, and reports that for both.
+- The quick parser and the number writers agree with plain ones, and a script checks long runs
+  against what the program printed before it was tuned.
 - The impulses suit the bowl: a tuned shaper leaves under 1% of the slosh.
 - The wave follows the oscillator's equation, and soup spills just when it tops the rim.
 - Neither robot hits a table or a wall in `play` or `tour`.
