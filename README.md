@@ -61,7 +61,7 @@ faster, and prints the same:
 - Lines such as `east 0.25 40` are parsed 64 at a time (src/usual.stet).
 
 ## Speed
-These are for four cores with AVX-512, with the output thrown away. They took up to 1.8 times as
+These are for four cores with AVX-512, with the output thrown away. They took up to twice as
 long when the machine was busy. Writing the CSV's 500 MB to a file doubles its time.
 
 | Load | Time | Memory |
