@@ -22,9 +22,9 @@ pub spec fn convolution(impulses: Impulses, commands: [Command], axis: Axis) -> 
     + impulses.last * along(axis, ago(commands, 1 + 2 * impulses.gap))
 }
 
-spec fn speed_squared(east: Int, north: Int) -> Int { east * east + north * north }
+pub spec fn speed_squared(east: Int, north: Int) -> Int { east * east + north * north }
 
-spec fn fastest_squared(a: Command, b: Command, c: Command) -> Int {
+pub spec fn fastest_squared(a: Command, b: Command, c: Command) -> Int {
   max(
     speed_squared(a.east, a.north),
     max(speed_squared(b.east, b.north), speed_squared(c.east, c.north)),
@@ -43,7 +43,7 @@ proof fn square_of_mean(p: Int, q: Int, r: Int, a: Int, b: Int, c: Int) {
     and q * r * ((b - c) * (b - c)) >= 0
 }
 
-proof fn blend_is_no_faster(impulses: Impulses, a: Command, b: Command, c: Command) {
+pub proof fn blend_is_no_faster(impulses: Impulses, a: Command, b: Command, c: Command) {
   spec p = impulses.first
   spec q = impulses.middle
   spec r = impulses.last

@@ -1,0 +1,188 @@
+// The course that a trip's moves call for, tick by tick. The plain code and the convoys are both
+// proved to follow it. None of this is compiled.
+import ./motion { Command, Move, Position, fine }
+import ./shaper { Axis, Impulses, along, speed_squared }
+
+pub spec fn duration(moves: [Move]) -> Int { moves.sum(move => Int(move.ticks)) }
+
+// Ticks count from 0. The joystick is released before the first move and after the last.
+pub spec fn command_at(moves: [Move], tick: Int) -> Command {
+  if tick < 0 or moves.size == 0 { return Command {} }
+  if tick < moves[0].ticks {
+    moves[0].command
+  } else {
+    command_at(moves[1..], tick - moves[0].ticks)
+  }
+}
+
+pub spec fn commanded(moves: [Move], tick: Int, axis: Axis) -> Int {
+  along(axis, command_at(moves, tick))
+}
+
+// What's between the joystick and a robot's wheels.
+pub spec type Steering = raw | shaped(Impulses)
+
+// The shaped robot's is the convolution of the commands with the impulses.
+pub spec fn velocity(steering: Steering, moves: [Move], tick: Int, axis: Axis) -> Int {
+  match steering {
+    :raw => fine * commanded(moves, tick, axis)
+    :shaped(impulses) => impulses.first * commanded(moves, tick, axis)
+      + impulses.middle * commanded(moves, tick - impulses.gap, axis)
+      + impulses.last * commanded(moves, tick - 2 * impulses.gap, axis)
+  }
+}
+
+pub spec fn is_still(steering: Steering, moves: [Move], tick: Int) -> Bool {
+  velocity(steering, moves, tick, :east) == 0 and velocity(steering, moves, tick, :north) == 0
+}
+
+// How far a robot gets in its first `ticks` ticks.
+pub spec fn distance(steering: Steering, moves: [Move], ticks: Int, axis: Axis) -> Int {
+  if ticks <= 0 { return 0 }
+  distance(steering, moves, ticks - 1, axis) + velocity(steering, moves, ticks - 1, axis)
+}
+
+// Where the moves lead, which is the sum of each one's velocity times its time.
+pub spec fn destination(moves: [Move], axis: Axis) -> Int {
+  fine * moves.sum(move => Int(move.ticks) * along(axis, move.command))
+}
+
+pub spec fn leads_to(moves: [Move], spot: Position) -> Bool {
+  spot.east == destination(moves, :east) and spot.north == destination(moves, :north)
+}
+
+// The ticks by which a robot may trail the joystick.
+pub spec fn delay(steering: Steering) -> Int {
+  if steering is :shaped(impulses) { 2 * impulses.gap } else { 0 }
+}
+
+// Whether the robot never moves again, once this many ticks have passed.
+pub spec fn rests_from(steering: Steering, moves: [Move], start: Int) -> Bool {
+  every tick in start..duration(moves) + delay(steering) { is_still(steering, moves, tick) }
+}
+
+// Whether the robot's last stop comes after just this many ticks. That's 0 if it never sets off.
+pub spec fn stops_after(steering: Steering, moves: [Move], ticks: Int) -> Bool {
+  rests_from(steering, moves, ticks) and (ticks == 0 or not is_still(steering, moves, ticks - 1))
+}
+
+// Once either robot has come to rest, it stays where the moves lead.
+pub proof fn rests_at_destination(
+  steering: Steering,
+  moves: [Move],
+  start: Int,
+  ticks: Int,
+  axis: Axis,
+) {
+  require rests_from(steering, moves, start), ticks >= start
+  claim is_still(steering, moves, ticks)
+  claim distance(steering, moves, ticks, axis) == destination(moves, axis)
+
+  spec end = max(ticks + 1, duration(moves) + delay(steering))
+  prove every tick in ticks..end { is_still(steering, moves, tick) } by {
+    still_after_moves(steering, moves, tick)
+  }
+
+  goes_nowhere(steering, moves, ticks, end, axis)
+  match steering {
+    :raw => covers_the_moves(moves, end, axis)
+    :shaped(impulses) => {
+      distance_is_convolved(impulses, moves, end, axis)
+      covers_the_moves(moves, end, axis)
+      covers_the_moves(moves, end - impulses.gap, axis)
+      covers_the_moves(moves, end - 2 * impulses.gap, axis)
+    }
+  }
+}
+
+// The shaped robot keeps to any speed limit that all of the moves keep to.
+pub proof fn never_faster(impulses: Impulses, moves: [Move], tick: Int, limit_squared: Int) {
+  require limit_squared >= 0
+  require every move in moves {
+    speed_squared(move.command.east, move.command.north) <= limit_squared
+  }
+
+  claim speed_squared(
+    velocity(:shaped(impulses), moves, tick, :east),
+    velocity(:shaped(impulses), moves, tick, :north),
+  ) <= fine * fine * limit_squared
+
+  was_commanded(moves, tick)
+  was_commanded(moves, tick - impulses.gap)
+  was_commanded(moves, tick - 2 * impulses.gap)
+  shaper.blend_is_no_faster(
+    impulses,
+    command_at(moves, tick),
+    command_at(moves, tick - impulses.gap),
+    command_at(moves, tick - 2 * impulses.gap),
+  )
+}
+
+proof fn was_commanded(moves: [Move], tick: Int) {
+  claim command_at(moves, tick) == Command {}
+    or any move in moves { move.command == command_at(moves, tick) }
+
+  if moves.size > 0 { was_commanded(moves[1..], tick - moves[0].ticks) }
+}
+
+pub proof fn during_move(moves: [Move], index: Int, tick: Int) {
+  require 0 <= index < moves.size
+  require 0 <= tick - duration(moves[..index]) < moves[index].ticks
+  claim command_at(moves, tick) == moves[index].command
+
+  if index > 0 { during_move(moves[1..], index - 1, tick - moves[0].ticks) }
+}
+
+pub proof fn after_moves(moves: [Move], tick: Int) {
+  claim if tick >= duration(moves) { command_at(moves, tick) == Command {} }
+
+  if moves.size > 0 { after_moves(moves[1..], tick - moves[0].ticks) }
+}
+
+proof fn still_after_moves(steering: Steering, moves: [Move], tick: Int) {
+  claim if tick >= duration(moves) + delay(steering) { is_still(steering, moves, tick) }
+
+  after_moves(moves, tick)
+  if steering is :shaped(impulses) {
+    after_moves(moves, tick - impulses.gap)
+    after_moves(moves, tick - 2 * impulses.gap)
+  }
+}
+
+proof fn goes_nowhere(steering: Steering, moves: [Move], from: Int, to: Int, axis: Axis) {
+  require from <= to, every tick in from..to { is_still(steering, moves, tick) }
+  decreases to - from
+  claim distance(steering, moves, to, axis) == distance(steering, moves, from, axis)
+
+  if from < to { goes_nowhere(steering, moves, from, to - 1, axis) }
+}
+
+proof fn distance_is_convolved(impulses: Impulses, moves: [Move], ticks: Int, axis: Axis) {
+  claim fine * distance(:shaped(impulses), moves, ticks, axis)
+    == impulses.first * distance(:raw, moves, ticks, axis)
+      + impulses.middle * distance(:raw, moves, ticks - impulses.gap, axis)
+      + impulses.last * distance(:raw, moves, ticks - 2 * impulses.gap, axis)
+
+  if ticks > 0 { distance_is_convolved(impulses, moves, ticks - 1, axis) }
+}
+
+proof fn first_move_splits_off(moves: [Move], ticks: Int, axis: Axis) {
+  require moves.size > 0, ticks >= 0
+  claim distance(:raw, moves, ticks, axis)
+    == fine * min(ticks, Int(moves[0].ticks)) * along(axis, moves[0].command)
+      + distance(:raw, moves[1..], ticks - moves[0].ticks, axis)
+
+  if ticks > 0 { first_move_splits_off(moves, ticks - 1, axis) }
+}
+
+proof fn covers_the_moves(moves: [Move], ticks: Int, axis: Axis) {
+  require ticks >= duration(moves)
+  claim distance(:raw, moves, ticks, axis) == destination(moves, axis)
+
+  if moves.size == 0 {
+    goes_nowhere(:raw, moves, 0, ticks, axis)
+  } else {
+    first_move_splits_off(moves, ticks, axis)
+    covers_the_moves(moves[1..], ticks - moves[0].ticks, axis)
+  }
+}
