@@ -118,6 +118,18 @@ pub proof fn never_faster(impulses: Impulses, moves: [Move], tick: Int, limit_sq
   )
 }
 
+pub proof fn shaped_rests_later(impulses: Impulses, moves: [Move], start: Int) {
+  require rests_from(:raw, moves, start)
+  claim rests_from(:shaped(impulses), moves, start + 2 * impulses.gap)
+
+  prove every tick in start..duration(moves) + 2 * impulses.gap {
+    command_at(moves, tick) == Command {}
+  } by {
+    after_moves(moves, tick)
+    prove is_still(:raw, moves, tick)
+  }
+}
+
 proof fn was_commanded(moves: [Move], tick: Int) {
   claim command_at(moves, tick) == Command {}
     or any move in moves { move.command == command_at(moves, tick) }

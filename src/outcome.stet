@@ -1,7 +1,9 @@
 // What's reported about a trip, in the units that it's reported in.
 import ./chart { Bars, Chart }
+import ./course { Steering }
 import ./digits { fixed_units }
 import ./motion { Move, Position }
+import ./shaper { Impulses }
 import ./trip { Robot, Setup, Trip }
 
 // How one robot did.
@@ -31,6 +33,35 @@ pub data Outcome {
   shaped_bars: Bars = Bars {},
 }
 
+// Whether the robot's travel time is when it last stops, and it has lost no more than was served.
+pub spec fn Score.is_true_to(self, moves: [Move], steering: Steering, served: Int) -> Bool {
+  course.stops_after(steering, moves, @travel_ticks) and @lost <= served
+}
+
+// What's proved of every trip that `drive` or `tour` reports.
+pub spec fn Outcome.is_true_to(self, moves: [Move], impulses: Impulses, served: Int) -> Bool {
+  course.leads_to(moves, @position)
+    and @raw.is_true_to(moves, :raw, served)
+    and @shaped.is_true_to(moves, :shaped(impulses), served)
+}
+
+// "Both robots stop" at the reported spot: each has driven just that far in its own travel time.
+pub proof fn both_stop_there(made: Outcome, moves: [Move], impulses: Impulses, served: Int) {
+  require made.is_true_to(moves, impulses, served)
+
+  spec raw_time = made.raw.travel_ticks
+  spec shaped_time = made.shaped.travel_ticks
+  claim course.distance(:raw, moves, raw_time, :east) == made.position.east
+  claim course.distance(:raw, moves, raw_time, :north) == made.position.north
+  claim course.distance(:shaped(impulses), moves, shaped_time, :east) == made.position.east
+  claim course.distance(:shaped(impulses), moves, shaped_time, :north) == made.position.north
+
+  course.rests_at_destination(:raw, moves, raw_time, raw_time, :east)
+  course.rests_at_destination(:raw, moves, raw_time, raw_time, :north)
+  course.rests_at_destination(:shaped(impulses), moves, shaped_time, shaped_time, :east)
+  course.rests_at_destination(:shaped(impulses), moves, shaped_time, shaped_time, :north)
+}
+
 pub fn Outcome.of(trip: Trip) -> Outcome {
   proved require trip.shaped.position == trip.raw.position
 
@@ -44,6 +75,8 @@ pub fn Outcome.of(trip: Trip) -> Outcome {
 
 // Makes a trip from the origin, a tick at a time.
 pub fn of_moves(setup: Setup, moves: [Move], is_charted: Bool) -> Outcome {
+  claim result.is_true_to(moves, setup.impulses(), setup.bowl.serving())
+
   var trip = Trip(setup, Position {})
   if not is_charted {
     trip.run(moves, _ => {})

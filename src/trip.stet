@@ -1,5 +1,8 @@
 // One trip, made by two robots that get the same commands: one raw, and one through the shaper.
+part trip_spec
+
 import ./bowl { Bowl, Soup }
+import ./course { Steering, command_at, destination, duration }
 import ./motion { Command, Move, Position, Velocity, fine, ticks_per_second }
 import ./shaper { Impulses, Shaper, ago, backlog }
 
@@ -53,6 +56,13 @@ pub type Trip {
   claim @raw.position.north - @shaped.position.north
     == backlog(@shaper.impulses, @shaper.commands, :north)
 
+  // One robot drives at the latest command's velocity, and the other at the shaper's.
+  claim @shaper.commands.size == @ticks
+  claim @raw.velocity == ago(@shaper.commands, 1).velocity()
+  claim @shaped.velocity.east == shaper.convolution(@shaper.impulses, @shaper.commands, :east)
+  claim @shaped.velocity.north == shaper.convolution(@shaper.impulses, @shaper.commands, :north)
+  claim @raw.travel_ticks <= @ticks and @shaped.travel_ticks <= @ticks
+
   // While the raw robot stands still, every command since it stopped has been a stop.
   claim if not @raw.is_moving() {
     every back in 1..=@ticks - @raw.travel_ticks { ago(@shaper.commands, back) == motion.stop }
@@ -76,6 +86,8 @@ pub inline fn Trip.tick(edit self, command: Command) {
   claim @raw.position == (old @raw.position).after_tick(@raw.velocity)
   claim @shaped.position == (old @shaped.position).after_tick(@shaped.velocity)
 
+  claim @is_a_tick_after(old self)
+
   proof shaper.nothing_is_dropped(@shaper.impulses, @shaper.commands, command, :east)
   proof shaper.nothing_is_dropped(@shaper.impulses, @shaper.commands, command, :north)
   @raw.drive(command.velocity(), @ticks)
@@ -87,6 +99,7 @@ pub inline fn Trip.tick(edit self, command: Command) {
 // stand still between two impulses, so its own velocity doesn't tell.
 pub fn Trip.is_at_rest(self) -> Bool {
   claim if result { @shaped.position == @raw.position }
+  claim if result { not @raw.is_moving() and not @shaped.is_moving() }
 
   not @raw.is_moving() and @ticks > @raw.travel_ticks + @shaper.impulses.span()
 }
@@ -99,17 +112,57 @@ pub fn Trip.is_over(self) -> Bool {
 // Makes the moves, and then lets go of the joystick until the trip is over. Calls `watch` after
 // each tick.
 pub inline fn Trip.run<E>(edit self, moves: [Move], watch: fn(Trip) fails E) {
+  // Both robots have stopped, at the spot where the moves lead.
+  claim if succeeds { not @raw.is_moving() and not @shaped.is_moving() }
   claim if succeeds { @shaped.position == @raw.position }
+  claim if succeeds {
+    @raw.position.east == old @raw.position.east + destination(moves, :east)
+      and @raw.position.north == old @raw.position.north + destination(moves, :north)
+  }
 
-  for move in moves {
-    for _ in 0..move.ticks {
+  // A new trip gets each tick's command from the moves, and notes when each robot last stops.
+  claim if succeeds and old @ticks == 0 { @follows(moves) and @has_timed_stops(moves) }
+  claim @has_same_gear(old self)
+
+  for index, move in moves {
+    invariant @has_same_gear(old self) and @ticks == old @ticks + duration(moves[..index])
+    invariant @raw.position.east == old @raw.position.east + destination(moves[..index], :east)
+    invariant @raw.position.north == old @raw.position.north + destination(moves[..index], :north)
+    invariant if old @ticks == 0 { @follows(moves) }
+
+    spec start = self
+    for tick in 0..move.ticks {
+      invariant @has_same_gear(old self) and @ticks == start.ticks + tick
+      invariant @raw.position.east == start.raw.position.east + fine * tick * move.command.east
+      invariant @raw.position.north == start.raw.position.north + fine * tick * move.command.north
+      invariant if old @ticks == 0 { @follows(moves) }
+
+      spec earlier = self
       @tick(move.command)
+      prove if old @ticks == 0 { @follows(moves) } by {
+        course.during_move(moves, index, earlier.ticks)
+        keeps_following(earlier, self, moves)
+      }
+
       watch(self)
     }
   }
 
+  spec released = self
   while not @is_over() {
+    invariant @has_same_gear(old self) and @ticks >= released.ticks
+    invariant @raw.position == released.raw.position
+    invariant if old @ticks == 0 { @follows(moves) }
+
+    spec earlier = self
     @tick(motion.stop)
+    prove if old @ticks == 0 { @follows(moves) } by {
+      course.after_moves(moves, earlier.ticks)
+      keeps_following(earlier, self, moves)
+    }
+
     watch(self)
   }
+
+  prove if old @ticks == 0 { @has_timed_stops(moves) } by { stays_at_rest(self, moves) }
 }
