@@ -30,6 +30,8 @@ pub fn Bowl.area(self) -> F64 { pi * @radius * @radius }
 pub inline fn Bowl.weir(self) -> F64 { weir_coefficient * @radius }
 
 pub fn Bowl.serving(self) -> Size {
+  claim never panics
+
   (@area() * @depth).round().to_int(0, 1 << 32) else panic("the bowl is impossibly large")
 }
 
@@ -77,6 +79,11 @@ inline fn Wave.advance(edit self, turn: Turn) {
   if @size_squared() < calm * calm { self = Wave {} }
 }
 
+// A jolt changes where the height is heading, and not the height.
+spec fn Wave.after_jolt(self, sensitivity: F64, change: F64) -> Wave {
+  Wave { height: @height, swing: @swing - sensitivity * change }
+}
+
 inline fn Wave.size_squared(self) -> F64 { @height * @height + @swing * @swing }
 
 pub type Soup {
@@ -91,6 +98,8 @@ pub type Soup {
   sensitivity: F64,
 }
   claim @lost <= @served
+  claim @served == @bowl.serving()
+  claim @headroom == @bowl.rim + F64(@lost) / @bowl.area()
 
 pub fn Soup.new(bowl: Bowl) -> Soup {
   Soup {
@@ -104,12 +113,64 @@ pub fn Soup.new(bowl: Bowl) -> Soup {
 
 // Changes the bowl's velocity by this many mm/s. The soup piles up at the back.
 pub inline fn Soup.jolt(edit self, east: F64, north: F64) {
+  claim identical(self, Soup { ..old self, east: @east, north: @north })
+  claim identical(@east, (old @east).after_jolt(@sensitivity, east))
+  claim identical(@north, (old @north).after_jolt(@sensitivity, north))
+
   @east.swing -= @sensitivity * east
   @north.swing -= @sensitivity * north
 }
 
+// How far the rim is above this many microliters of still soup.
+spec fn Bowl.clearance(self, volume: Int) -> F64 {
+  @depth + @rim - F64(volume) / (pi * @radius * @radius)
+}
+
+proof fn headroom_is_clearance(bowl: Bowl, lost: Size) {
+  require lost <= bowl.serving()
+
+  spec headroom = bowl.rim + F64(lost) / bowl.area()
+  spec clearance = bowl.clearance(bowl.serving() - lost)
+  claim headroom * headroom <= (clearance + 0.001) * (clearance + 0.001)
+  claim headroom * headroom >= (clearance - 0.001) * (clearance - 0.001)
+
+  match bowl {
+    :cup => {
+      prove bowl.serving() == 318_086
+      prove (headroom - clearance).abs() < 0.0005
+    }
+    :bowl => {
+      prove bowl.serving() == 1_017_876
+      prove (headroom - clearance).abs() < 0.0005
+    }
+    :tureen => {
+      prove bowl.serving() == 3_716_504
+      prove (headroom - clearance).abs() < 0.0005
+    }
+  }
+
+  prove 15.0 <= headroom <= 101.0
+}
+
+// Whether the soup is more than this far above its still level, anywhere on the wall.
+spec fn Soup.rises_over(self, height: F64) -> Bool {
+  @east.height * @east.height + @north.height * @north.height > height * height
+}
+
 // Lets one tick pass.
 pub inline fn Soup.advance(edit self) {
+  // Soup spills whenever its crest is over the rim, if there's any left, and never otherwise.
+  claim (@lost > old @lost) == (@rises_over(old @headroom) and old @lost < @served)
+  claim @lost >= old @lost and @bowl == old @bowl
+
+  // The same, measured up from the bottom of the dish. A serving is rounded to a microliter, which
+  // moves its level by under a thousandth of a mm.
+  spec left = old @served - old @lost
+  spec clearance = (old @bowl).clearance(left)
+  claim if @rises_over(clearance + 0.001) and left > 0 { @lost > old @lost }
+  claim if not @rises_over(clearance - 0.001) { @lost == old @lost }
+
+  proof headroom_is_clearance(@bowl, @lost)
   @east.advance(@turn)
   @north.advance(@turn)
   if @tops_rim() { @spill() }

@@ -86,6 +86,9 @@ pub inline fn Trip.tick(edit self, command: Command) {
   claim @raw.position == (old @raw.position).after_tick(@raw.velocity)
   claim @shaped.position == (old @shaped.position).after_tick(@shaped.velocity)
 
+  // Each soup is jolted by the change in its own robot's velocity, and then a tick passes.
+  claim identical(@raw.soup, carried(old @raw.soup, old @raw.velocity, @raw.velocity))
+  claim identical(@shaped.soup, carried(old @shaped.soup, old @shaped.velocity, @shaped.velocity))
   claim @is_a_tick_after(old self)
 
   proof shaper.nothing_is_dropped(@shaper.impulses, @shaper.commands, command, :east)

@@ -1,6 +1,17 @@
 // The terms of a trip's claims, and the lemmas that prove them. None of this is compiled.
 part of trip
 
+// A soup after one tick, at the start of which its robot's velocity went `from` one `to` another.
+pub spec fn carried(soup: Soup, from: Velocity, to: Velocity) -> Soup {
+  var after = soup
+  if to != from {
+    after.jolt(F64(to.east - from.east) / F64(fine), F64(to.north - from.north) / F64(fine))
+  }
+
+  after.advance()
+  after
+}
+
 pub spec fn Trip.has_same_gear(self, other: Trip) -> Bool {
   @shaper.impulses == other.shaper.impulses
     and @raw.soup.served == other.raw.soup.served
