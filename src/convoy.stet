@@ -10,7 +10,7 @@ import ./joysticks { Joysticks, Plan, never_due }
 import ./motion { fine }
 import ./outcome { Outcome, Score }
 import ./shaper { Impulses }
-import ./soups { Change, Lane, Physics, Soups, Stretch, each_lane, lanes }
+import ./soups { Changes, Lane, Physics, Soups, Stretch, each_lane, lanes }
 import ./strips { Ruler, Strips }
 import ./trip { Setup }
 
@@ -31,7 +31,7 @@ pub type Convoy {
   // What a wave's size is divided by over each number of ticks, up to a gap.
   fades: List<F64>,
   // The changes in this stretch and the two before it, as a ring.
-  history: [List<Change>; 3] = [[], [], []],
+  history: [Changes; 3] = [Changes(); 3],
 }
 
 pub fn Convoy.new(setup: Setup, is_charted: Bool) -> Convoy {
@@ -45,6 +45,7 @@ pub fn Convoy.new(setup: Setup, is_charted: Bool) -> Convoy {
 // It's not a `simd fn`, so that those that it calls aren't inlined, and each has every register.
 pub fn Convoy.run(edit self, batch: Batch, plans: [Plan], edit outcomes: [Outcome]) -> u32 {
   require plans.size <= lanes
+  claim never allocates
 
   gap = @impulses.gap
   var stops = [never_due; lanes], last_tick = 0, ruler = Ruler()
@@ -106,7 +107,7 @@ pub fn Convoy.run(edit self, batch: Batch, plans: [Plan], edit outcomes: [Outcom
 // Jolts the bowls by a share of one stretch's changes. A `weight` of `fine` stands for all of each.
 inline fn Convoy.add_impulse(edit self, slot: Int, weight: Int) {
   kick = @physics.kick * F64(weight) / F64(fine)
-  for change in @history[slot] { @stretch.jolt(change, kick) }
+  for change in @history[slot].all() { @stretch.jolt(change, kick) }
 }
 
 // Notes the slosh of the robots that stopped in the stretch before `end`. It has only faded since.

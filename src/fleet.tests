@@ -71,6 +71,11 @@ test "trips that stand still, end with a wait or spill after their stop" {
   expect_plain_outcomes(Setup { bowl: each(bowl.Bowl.all) }, batch_of(List.filled(4, moves)))
 }
 
+test "a convoy has room for a change in every lane at every tick" {
+  moves = List.filled_by(200, tick => east(if tick % 2 == 0 { 90 } else { -70 }, 1))
+  expect_plain_outcomes(Setup { bowl: :tureen, tuning: 200 }, batch_of(List.filled(lanes, moves)))
+}
+
 test "a wave that a Soup sets to zero, and then a spill" {
   expect_plain_outcomes(
     Setup { bowl: :cup },

@@ -2,7 +2,7 @@
 import masks
 import ./batch { Batch }
 import ./motion { Command, Move, Position, fine }
-import ./soups { Change, Lane, Narrow, Ticks, each_lane, lanes }
+import ./soups { Change, Changes, Lane, Narrow, Ticks, each_lane, lanes }
 
 // A lane counts ticks in an i32, so a longer trip has to run by itself.
 pub const max_ticks = 1 << 30
@@ -81,7 +81,7 @@ pub simd fn Joysticks.read(
   moves: [Move],
   now: Size,
   ticks: Ticks,
-  edit changes: List<Change>,
+  edit changes: Changes,
 ) {
   changes.clear()
   end = i32(now + ticks)

@@ -113,6 +113,24 @@ pub inline fn Change.new(tick: Size, lane: Lane, east: F64, north: F64) -> Chang
   Change { east, north, slot: u16(2 * lanes * tick + lane) }
 }
 
+// The changes in one stretch. A lane has at most one in each tick.
+pub type Changes {
+  room: [Change; max_stretch * lanes] =
+    [Change { east: 0.0, north: 0.0, slot: 0 }; max_stretch * lanes],
+  size: Int where 0 <= it <= max_stretch * lanes = 0,
+}
+
+pub fn Changes.new() -> Changes { Changes {} }
+
+pub inline fn Changes.all(self) -> [Change] { @room[..@size] }
+
+pub inline fn Changes.clear(edit self) { @size = 0 }
+
+pub inline fn Changes.push(edit self, change: Change) {
+  @room[@size] = change
+  @size += 1
+}
+
 // `kick` is `Physics.kick`, times the share of the change that's made.
 pub inline fn Stretch.jolt(edit self, change: Change, kick: F64) {
   (east, north) = (Int(change.slot), change.slot + lanes)
