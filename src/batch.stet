@@ -17,6 +17,8 @@ pub type Batch {
   // How long the moves of the finished trips take.
   pub readonly ticks: Int = 0,
 }
+  claim every end in @ends { end <= @moves.size }
+  claim every trip in 1..@ends.size { @ends[trip - 1] <= @ends[trip] }
 
 pub fn Batch.new() -> Batch { Batch {} }
 

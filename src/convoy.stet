@@ -45,6 +45,7 @@ pub fn Convoy.new(setup: Setup, is_charted: Bool) -> Convoy {
 // It's not a `simd fn`, so that those that it calls aren't inlined, and each has every register.
 pub fn Convoy.run(edit self, batch: Batch, plans: [Plan], edit outcomes: [Outcome]) -> u32 {
   require plans.size <= lanes
+  proved require every plan in plans { plan.fits(batch) }
   claim never allocates
 
   gap = @impulses.gap
@@ -63,9 +64,11 @@ pub fn Convoy.run(edit self, batch: Batch, plans: [Plan], edit outcomes: [Outcom
   while now <= last_tick
       or not ruler.is_done()
       or not (raw.soups.have_settled(@physics) and shaped.soups.have_settled(@physics)) {
+    invariant joysticks.are_at(batch, plans, now)
+
     (latest, earlier, earliest) = (earliest, latest, earlier)
     joysticks.fade_stir(F32(1.0 / @fades[gap]))
-    joysticks.read(batch.all_moves(), now, gap, edit @history[latest])
+    joysticks.read(batch, proof_only(plans), now, gap, edit @history[latest])
 
     // Nothing more can happen to bowls that are all empty. A change's stir fades from the start of
     // its stretch, but its jolt can come one stretch after that, or three for the shaped robot.

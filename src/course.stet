@@ -19,6 +19,11 @@ pub spec fn commanded(moves: [Move], tick: Int, axis: Axis) -> Int {
   along(axis, command_at(moves, tick))
 }
 
+// How much the joystick moves at the start of a tick.
+pub spec fn nudge(moves: [Move], tick: Int, axis: Axis) -> Int {
+  commanded(moves, tick, axis) - commanded(moves, tick - 1, axis)
+}
+
 // What's between the joystick and a robot's wheels.
 pub spec type Steering = raw | shaped(Impulses)
 
@@ -127,6 +132,30 @@ pub proof fn shaped_rests_later(impulses: Impulses, moves: [Move], start: Int) {
   } by {
     after_moves(moves, tick)
     prove is_still(:raw, moves, tick)
+  }
+}
+
+// The raw robot last stops at the end of the last move that takes it anywhere.
+pub proof fn raw_stops_after(moves: [Move], count: Int) {
+  require 0 <= count <= moves.size
+  require every move in moves[count..] { move.ticks == 0 or move.command == Command {} }
+  require count == 0 or (moves[count - 1].ticks > 0 and moves[count - 1].command != Command {})
+  claim stops_after(:raw, moves, duration(moves[..count]))
+
+  spec stop = duration(moves[..count])
+  if count > 0 { during_move(moves, count - 1, stop - 1) }
+  prove every tick in stop..duration(moves) { is_still(:raw, moves, tick) } by {
+    only_waits_from(moves, count, tick)
+  }
+}
+
+proof fn only_waits_from(moves: [Move], count: Int, tick: Int) {
+  require 0 <= count <= moves.size, tick >= duration(moves[..count])
+  require every move in moves[count..] { move.ticks == 0 or move.command == Command {} }
+  claim command_at(moves, tick) == Command {}
+
+  if moves.size > 0 and tick >= moves[0].ticks {
+    only_waits_from(moves[1..], max(count - 1, 0), tick - moves[0].ticks)
   }
 }
 

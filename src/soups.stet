@@ -3,9 +3,12 @@
 // A lane loses exactly the drops that a `bowl.Soup` would, or else it's marked as doubtful, and the
 // caller has to ask a Soup. Its arithmetic is cheaper and rounds differently, so before it decides
 // anything, it checks that the largest error couldn't have changed the answer.
+part soups_spec
+
 import masks
 import ./bowl { Bowl }
 import ./motion { ticks_per_second }
+import ./shaper { Axis }
 
 pub const lanes = 32
 
@@ -107,7 +110,11 @@ pub type Stretch {
 pub fn Stretch.new(ticks: Ticks) -> Stretch { Stretch { ticks } }
 
 // A change of one bowl's velocity, in mm/s, at some tick of a stretch.
-pub type Change { east: F64, north: F64, slot: u16 where it < (2 * max_stretch - 1) * lanes }
+pub type Change {
+  pub readonly east: F64,
+  pub readonly north: F64,
+  pub readonly slot: u16 where it < (2 * max_stretch - 1) * lanes,
+}
 
 pub inline fn Change.new(tick: Size, lane: Lane, east: F64, north: F64) -> Change {
   Change { east, north, slot: u16(2 * lanes * tick + lane) }
@@ -127,6 +134,8 @@ pub inline fn Changes.all(self) -> [Change] { @room[..@size] }
 pub inline fn Changes.clear(edit self) { @size = 0 }
 
 pub inline fn Changes.push(edit self, change: Change) {
+  claim identical(@all(), old @all() + [change])
+
   @room[@size] = change
   @size += 1
 }
