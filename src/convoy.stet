@@ -14,11 +14,54 @@ import ./soups { Changes, Lane, Physics, Soups, Stretch, each_lane, lanes }
 import ./strips { Ruler, Strips }
 import ./trip { Setup }
 
+// How much a robot's soup is stirred by each change of its joystick.
+type Stirring { scale: F64 }
+
+// At least the count of one robot's jolts, with each faded by its age as a wave would be.
+inline fn Stirring.of(self, joysticks: Joysticks, lane: Lane) -> F64 {
+  F64(joysticks.stir[lane]) * @scale
+}
+
 // One robot in each lane.
 type Robots {
   soups: Soups = Soups(),
   // The slosh at each one's last stop.
   slosh_left: [F64; lanes] = [0.0; lanes],
+  stirring: Stirring,
+}
+
+// Carries the soups through a stretch, once it has their jolts.
+inline fn Robots.carry(edit self, physics: Physics, edit stretch: Stretch, joysticks: Joysticks) {
+  @soups.run(physics, edit stretch, lane => @stirring.of(joysticks, lane))
+}
+
+// How far a convoy has got with its trips.
+type Progress {
+  joysticks: Joysticks,
+  ruler: Ruler,
+  raw: Robots,
+  shaped: Robots,
+  // When each raw robot last stops, and when the last shaped one does.
+  stops: [i32; lanes],
+  last_tick: Int,
+  // A bit for each lane that has a trip.
+  in_use: u32,
+  now: Size = 0,
+  // The history's slot for the latest stretch.
+  latest: Slot = 0,
+}
+
+type Slot = Int where 0 <= it < 3
+
+inline fn slot_after(slot: Slot) -> Slot {
+  if slot == 2 { 0 } else { slot + 1 }
+}
+
+inline fn Progress.is_over(self, physics: Physics) -> Bool {
+  @now > @last_tick
+    and @ruler.is_done()
+    and @raw.soups.have_settled(physics)
+    and @shaped.soups.have_settled(physics)
 }
 
 pub type Convoy {
@@ -48,9 +91,29 @@ pub fn Convoy.run(edit self, batch: Batch, plans: [Plan], edit outcomes: [Outcom
   proved require every plan in plans { plan.fits(batch) }
   claim never allocates
 
-  gap = @impulses.gap
-  var stops = [never_due; lanes], last_tick = 0, ruler = Ruler()
+  var progress = @set_off(batch, plans)
+  while not progress.is_over(@physics) {
+    invariant progress.joysticks.are_at(batch, plans, progress.now)
+
+    @pass_stretch(edit progress, batch, proof_only(plans))
+  }
+
+  var doubtful = progress.raw.soups.doubtful | progress.shaped.soups.doubtful
   for lane, plan in plans {
+    if not @finish(edit outcomes[plan.trip], plan, progress.raw, progress.shaped, lane) {
+      doubtful |= u32(1) << lane
+    }
+  }
+
+  doubtful
+}
+
+inline fn Convoy.set_off(edit self, batch: Batch, plans: [Plan]) -> Progress {
+  proved require every plan in plans { plan.fits(batch) }
+
+  var stops = [never_due; lanes], last_tick = 0, ruler = Ruler(), in_use: u32 = 0
+  for lane, plan in plans {
+    in_use |= u32(1) << lane
     if plan.last_stop > 0 { stops[lane] = i32(plan.last_stop) }
     last_tick = max(last_tick, plan.last_stop + @impulses.span())
     if @is_charted { ruler.begin(lane, Scale(@impulses, plan.ticks)) }
@@ -59,52 +122,52 @@ pub fn Convoy.run(edit self, batch: Batch, plans: [Plan], edit outcomes: [Outcom
   @raw_strips.clear()
   @shaped_strips.clear()
   for edit changes in @history { changes.clear() }
-  var joysticks = Joysticks(batch, plans), raw = Robots {}, shaped = Robots {}
-  var now: Size = 0, latest = 0, earlier = 1, earliest = 2
-  while now <= last_tick
-      or not ruler.is_done()
-      or not (raw.soups.have_settled(@physics) and shaped.soups.have_settled(@physics)) {
-    invariant joysticks.are_at(batch, plans, now)
 
-    (latest, earlier, earliest) = (earliest, latest, earlier)
-    joysticks.fade_stir(F32(1.0 / @fades[gap]))
-    joysticks.read(batch, proof_only(plans), now, gap, edit @history[latest])
+  // A change's stir fades from the start of its stretch, but its jolt can come one stretch after
+  // that. For the shaped robot, it makes three jolts, up to three stretches after.
+  fade = @fades[@impulses.gap]
+  raw = Robots { stirring: Stirring { scale: fade } }
+  shaped = Robots { stirring: Stirring { scale: 3.0 * fade.powi(3) } }
+  Progress { joysticks: Joysticks(batch, plans), ruler, raw, shaped, stops, last_tick, in_use }
+}
 
-    // Nothing more can happen to bowls that are all empty. A change's stir fades from the start of
-    // its stretch, but its jolt can come one stretch after that, or three for the shaped robot.
-    if raw.soups.empty.count_ones() < plans.size {
-      @add_impulse(latest, fine)
-      raw.soups.run(@physics, edit @stretch, k => F64(joysticks.stir[k]) * @fades[gap])
-      if @is_charted { @raw_strips.watch(@stretch, ruler, now) }
-    }
+inline fn Convoy.pass_stretch(
+  edit self,
+  edit progress: Progress,
+  batch: Batch,
+  plans: ProofOnly<List<Plan>>,
+) {
+  proved require progress.joysticks.are_at(batch, plans, progress.now)
 
-    if shaped.soups.empty.count_ones() < plans.size {
-      @add_impulse(latest, @impulses.first)
-      @add_impulse(earlier, @impulses.middle)
-      @add_impulse(earliest, @impulses.last)
-      shaped.soups.run(@physics, edit @stretch, k => {
-        3.0 * F64(joysticks.stir[k]) * @fades[gap].powi(3)
-      })
+  (gap, now, earlier) = (@impulses.gap, progress.now, progress.latest)
+  latest = slot_after(earlier)
+  earliest = slot_after(latest)
+  progress.joysticks.fade_stir(F32(1.0 / @fades[gap]))
+  progress.joysticks.read(batch, plans, now, gap, edit @history[latest])
 
-      if @is_charted { @shaped_strips.watch(@stretch, ruler, now) }
-    }
-
-    ruler.each_ended_bar(now, gap, (lane, bar, tick) => {
-      @raw_strips.end_bar(lane, bar, tick)
-      @shaped_strips.end_bar(lane, bar, tick)
-    })
-
-    now += gap
-    @note_stops(edit raw, stops, now)
-    @note_stops(edit shaped, stops, now - @impulses.span())
+  // Nothing more can happen to bowls that are all empty.
+  if progress.in_use & ~progress.raw.soups.empty != 0 {
+    @add_impulse(latest, fine)
+    progress.raw.carry(@physics, edit @stretch, progress.joysticks)
+    if @is_charted { @raw_strips.watch(@stretch, progress.ruler, now) }
   }
 
-  var doubtful = raw.soups.doubtful | shaped.soups.doubtful
-  for lane, plan in plans {
-    if not @finish(edit outcomes[plan.trip], plan, raw, shaped, lane) { doubtful |= u32(1) << lane }
+  if progress.in_use & ~progress.shaped.soups.empty != 0 {
+    @add_impulse(latest, @impulses.first)
+    @add_impulse(earlier, @impulses.middle)
+    @add_impulse(earliest, @impulses.last)
+    progress.shaped.carry(@physics, edit @stretch, progress.joysticks)
+    if @is_charted { @shaped_strips.watch(@stretch, progress.ruler, now) }
   }
 
-  doubtful
+  progress.ruler.each_ended_bar(now, gap, (lane, bar, tick) => {
+    @raw_strips.end_bar(lane, bar, tick)
+    @shaped_strips.end_bar(lane, bar, tick)
+  })
+
+  (progress.now, progress.latest) = (now + gap, latest)
+  @note_stops(edit progress.raw, progress.stops, progress.now)
+  @note_stops(edit progress.shaped, progress.stops, progress.now - @impulses.span())
 }
 
 // Jolts the bowls by a share of one stretch's changes. A `weight` of `fine` stands for all of each.

@@ -1,7 +1,7 @@
 import random
 import ./bowl
 import ./motion { Command, Heading, Move }
-import ./plain { ShortMove }
+import ./plain { ShortMove, batch_of }
 import ./tour { Tour }
 
 fn expect_plain_outcomes(setup: Setup, batch: Batch) {
@@ -10,16 +10,6 @@ fn expect_plain_outcomes(setup: Setup, batch: Batch) {
       expect made == outcome.of_moves(setup, batch.moves_of(trip), is_charted)
     }
   }
-}
-
-fn batch_of(trips: [List<Move>]) -> Batch {
-  var batch = Batch()
-  for moves in trips {
-    for move in moves { batch.add_move(move) }
-    batch.end_trip()
-  }
-
-  batch
 }
 
 test "a tour's outcomes are the plain ones" (setup: Setup, seed: Int) {

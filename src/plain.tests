@@ -1,4 +1,5 @@
 // The plain versions of the code that's been tuned, and trips to compare the two on.
+import ./batch { Batch }
 import ./chart { Bars, Chart }
 import ./motion { Command, Move, Position, millimeter }
 import ./page { Page }
@@ -10,6 +11,16 @@ pub data ShortMove { command: Command, ticks: u8 }
 
 pub fn moves_of(short: [ShortMove]) -> List<Move> {
   short.first_items(20).map(move => Move { command: move.command, ticks: move.ticks })
+}
+
+pub fn batch_of(trips: [List<Move>]) -> Batch {
+  var batch = Batch()
+  for moves in trips {
+    for move in moves { batch.add_move(move) }
+    batch.end_trip()
+  }
+
+  batch
 }
 
 // What `write` puts on a page, which starts with room for a report.
