@@ -3,14 +3,17 @@
 // The soup only feels changes of velocity, and the changes of a convolution are the convolution of
 // the changes. So this shaper's history is just the joystick's changes. Time passes in stretches of
 // one gap, which makes a stretch's three impulses the changes from the latest three stretches.
+part convoy_spec
+
 import masks
 import ./batch { Batch }
 import ./chart { Scale }
-import ./joysticks { Joysticks, Plan, never_due }
-import ./motion { fine }
+import ./course { Steering }
+import ./joysticks { Joysticks, Plan, are_the_changes, moves_in, never_due }
+import ./motion { Move, fine }
 import ./outcome { Outcome, Score }
-import ./shaper { Impulses }
-import ./soups { Changes, Lane, Physics, Soups, Stretch, each_lane, lanes }
+import ./shaper { Axis, Impulses }
+import ./soups { Change, Changes, Kick, Lane, Physics, Soups, Stretch, each_lane, lanes }
 import ./strips { Ruler, Strips }
 import ./trip { Setup }
 
@@ -28,10 +31,26 @@ type Robots {
   // The slosh at each one's last stop.
   slosh_left: [F64; lanes] = [0.0; lanes],
   stirring: Stirring,
+  steering: ProofOnly<Steering>,
 }
 
+// Whether there's any soup left in these lanes.
+inline fn Robots.have_soup(self, in_use: u32) -> Bool { in_use & ~@soups.empty != 0 }
+
 // Carries the soups through a stretch, once it has their jolts.
-inline fn Robots.carry(edit self, physics: Physics, edit stretch: Stretch, joysticks: Joysticks) {
+inline fn Robots.carry(
+  edit self,
+  physics: Physics,
+  edit stretch: Stretch,
+  joysticks: Joysticks,
+  batch: Batch,
+  plans: ProofOnly<List<Plan>>,
+) {
+  // In every lane and tick, a soup's jolt is the change in its own robot's velocity.
+  proved require has_jolts(stretch, physics.kick, @steering, batch, plans, @soups.ticks)
+  claim stretch.ticks == old stretch.ticks and stretch.is_clear()
+  claim @soups.ticks == old @soups.ticks + stretch.ticks and @steering == old @steering
+
   @soups.run(physics, edit stretch, lane => @stirring.of(joysticks, lane))
 }
 
@@ -76,6 +95,7 @@ pub type Convoy {
   // The changes in this stretch and the two before it, as a ring.
   history: [Changes; 3] = [Changes(); 3],
 }
+  claim @stretch.ticks == @impulses.gap and @stretch.is_clear()
 
 pub fn Convoy.new(setup: Setup, is_charted: Bool) -> Convoy {
   (physics, impulses) = (Physics(setup.bowl), setup.impulses())
@@ -90,10 +110,11 @@ pub fn Convoy.run(edit self, batch: Batch, plans: [Plan], edit outcomes: [Outcom
   require plans.size <= lanes
   proved require every plan in plans { plan.fits(batch) }
   claim never allocates
+  claim never uses Soups.run except [Robots.carry]
 
   var progress = @set_off(batch, plans)
   while not progress.is_over(@physics) {
-    invariant progress.joysticks.are_at(batch, plans, progress.now)
+    invariant @is_under_way(progress, batch, plans)
 
     @pass_stretch(edit progress, batch, proof_only(plans))
   }
@@ -110,6 +131,7 @@ pub fn Convoy.run(edit self, batch: Batch, plans: [Plan], edit outcomes: [Outcom
 
 inline fn Convoy.set_off(edit self, batch: Batch, plans: [Plan]) -> Progress {
   proved require every plan in plans { plan.fits(batch) }
+  claim @is_under_way(result, batch, plans)
 
   var stops = [never_due; lanes], last_tick = 0, ruler = Ruler(), in_use: u32 = 0
   for lane, plan in plans {
@@ -121,13 +143,18 @@ inline fn Convoy.set_off(edit self, batch: Batch, plans: [Plan]) -> Progress {
 
   @raw_strips.clear()
   @shaped_strips.clear()
-  for edit changes in @history { changes.clear() }
+  for slot in 0..3 { @history[slot].clear() }
+  prove every slot in 0..3 { @history[slot].all().size == 0 }
 
   // A change's stir fades from the start of its stretch, but its jolt can come one stretch after
   // that. For the shaped robot, it makes three jolts, up to three stretches after.
   fade = @fades[@impulses.gap]
-  raw = Robots { stirring: Stirring { scale: fade } }
-  shaped = Robots { stirring: Stirring { scale: 3.0 * fade.powi(3) } }
+  raw = Robots { stirring: Stirring { scale: fade }, steering: proof_only(:raw) }
+  shaped = Robots {
+    stirring: Stirring { scale: 3.0 * fade.powi(3) },
+    steering: proof_only(:shaped(@impulses)),
+  }
+
   Progress { joysticks: Joysticks(batch, plans), ruler, raw, shaped, stops, last_tick, in_use }
 }
 
@@ -137,7 +164,8 @@ inline fn Convoy.pass_stretch(
   batch: Batch,
   plans: ProofOnly<List<Plan>>,
 ) {
-  proved require progress.joysticks.are_at(batch, plans, progress.now)
+  proved require @is_under_way(progress, batch, plans)
+  claim @is_under_way(progress, batch, plans)
 
   (gap, now, earlier) = (@impulses.gap, progress.now, progress.latest)
   latest = slot_after(earlier)
@@ -146,17 +174,39 @@ inline fn Convoy.pass_stretch(
   progress.joysticks.read(batch, plans, now, gap, edit @history[latest])
 
   // Nothing more can happen to bowls that are all empty.
-  if progress.in_use & ~progress.raw.soups.empty != 0 {
-    @add_impulse(latest, fine)
-    progress.raw.carry(@physics, edit @stretch, progress.joysticks)
+  if progress.raw.have_soup(progress.in_use) {
+    spec clear = @stretch
+    @stretch.add_impulse(@history[latest], @physics, fine)
+    proof raw_jolts_are_right(
+      clear,
+      @stretch,
+      @physics.kick,
+      @history[latest].all(),
+      batch,
+      plans,
+      now,
+    )
+    progress.raw.carry(@physics, edit @stretch, progress.joysticks, batch, plans)
     if @is_charted { @raw_strips.watch(@stretch, progress.ruler, now) }
   }
 
-  if progress.in_use & ~progress.shaped.soups.empty != 0 {
-    @add_impulse(latest, @impulses.first)
-    @add_impulse(earlier, @impulses.middle)
-    @add_impulse(earliest, @impulses.last)
-    progress.shaped.carry(@physics, edit @stretch, progress.joysticks)
+  if progress.shaped.have_soup(progress.in_use) {
+    spec clear = @stretch
+    @stretch.add_impulse(@history[latest], @physics, @impulses.first)
+    spec once = @stretch
+    @stretch.add_impulse(@history[earlier], @physics, @impulses.middle)
+    spec twice = @stretch
+    @stretch.add_impulse(@history[earliest], @physics, @impulses.last)
+    proof shaped_jolts_are_right(
+      [clear, once, twice, @stretch],
+      @physics.kick,
+      @impulses,
+      [@history[latest], @history[earlier], @history[earliest]],
+      batch,
+      plans,
+      now,
+    )
+    progress.shaped.carry(@physics, edit @stretch, progress.joysticks, batch, plans)
     if @is_charted { @shaped_strips.watch(@stretch, progress.ruler, now) }
   }
 
@@ -168,12 +218,6 @@ inline fn Convoy.pass_stretch(
   (progress.now, progress.latest) = (now + gap, latest)
   @note_stops(edit progress.raw, progress.stops, progress.now)
   @note_stops(edit progress.shaped, progress.stops, progress.now - @impulses.span())
-}
-
-// Jolts the bowls by a share of one stretch's changes. A `weight` of `fine` stands for all of each.
-inline fn Convoy.add_impulse(edit self, slot: Int, weight: Int) {
-  kick = @physics.kick * F64(weight) / F64(fine)
-  for change in @history[slot].all() { @stretch.jolt(change, kick) }
 }
 
 // Notes the slosh of the robots that stopped in the stretch before `end`. It has only faded since.

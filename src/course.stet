@@ -37,6 +37,19 @@ pub spec fn velocity(steering: Steering, moves: [Move], tick: Int, axis: Axis) -
   }
 }
 
+// The change in a robot's velocity at the start of a tick, which is what its soup feels.
+pub spec fn jolt(steering: Steering, moves: [Move], tick: Int, axis: Axis) -> Int {
+  velocity(steering, moves, tick, axis) - velocity(steering, moves, tick - 1, axis)
+}
+
+// The changes of a convolution are the convolution of the changes.
+pub proof fn jolts_are_convolved(impulses: Impulses, moves: [Move], tick: Int, axis: Axis) {
+  claim jolt(:shaped(impulses), moves, tick, axis)
+    == impulses.first * nudge(moves, tick, axis)
+      + impulses.middle * nudge(moves, tick - impulses.gap, axis)
+      + impulses.last * nudge(moves, tick - 2 * impulses.gap, axis)
+}
+
 pub spec fn is_still(steering: Steering, moves: [Move], tick: Int) -> Bool {
   velocity(steering, moves, tick, :east) == 0 and velocity(steering, moves, tick, :north) == 0
 }

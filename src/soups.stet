@@ -7,8 +7,8 @@ part soups_spec
 
 import masks
 import ./bowl { Bowl }
-import ./motion { ticks_per_second }
-import ./shaper { Axis }
+import ./motion { fine, ticks_per_second }
+import ./shaper { Axis, Weight }
 
 pub const lanes = 32
 
@@ -32,11 +32,13 @@ const narrow_error = F32(6.0 / F64(1 << 24))
 // A wave this small is set to zero, before its square can become subnormal and slow.
 const negligible = 1e-12
 
+pub type Kick = F64 where -1.0 <= it <= 0.0
+
 // A bowl's constants. Heights are in a unit that makes a tick's spill just its head to the 1.5.
 pub type Physics {
   pub readonly millimeter: F64,
   // The height that a change of 1 mm/s has added a tick later.
-  pub readonly kick: F64,
+  pub readonly kick: Kick,
   // Each height is `pull` times the last one, plus `drag` times the one before that.
   pull: F64,
   drag: F64,
@@ -100,7 +102,7 @@ pub type Ticks = Int where 1 <= it < max_stretch
 // A stretch of time for Soups to go through. Each array has a row for each tick.
 pub type Stretch {
   // What's to be added to the lanes' east heights and then their north ones. A run clears these.
-  jolts: [F64; max_stretch * 2 * lanes] = [0.0; max_stretch * 2 * lanes],
+  pub readonly jolts: [F64; max_stretch * 2 * lanes] = [0.0; max_stretch * 2 * lanes],
   pub readonly crests_squared: [Wide; max_stretch] = [[0.0; lanes]; max_stretch],
   // A bit for each lane that spilled.
   pub readonly spills: [u32; max_stretch] = [0; max_stretch],
@@ -147,6 +149,18 @@ pub inline fn Stretch.jolt(edit self, change: Change, kick: F64) {
   @jolts[north] = kick.mul_add(change.north, @jolts[north])
 }
 
+// Jolts the bowls by a share of each change. A `weight` of `fine` stands for all of it.
+pub inline fn Stretch.add_impulse(edit self, changes: Changes, physics: Physics, weight: Weight) {
+  claim @is_pushed_from(old self, physics.kick, weight, changes.all())
+
+  kick = physics.kick * F64(weight) / F64(fine)
+  for index, change in changes.all() {
+    invariant @is_pushed_from(old self, physics.kick, weight, changes.all()[..index])
+
+    @jolt(change, kick)
+  }
+}
+
 // Runs one tick, and returns its bit if some lane's crest is over `safe_squared`.
 inline fn Stretch.step(
   edit self,
@@ -156,6 +170,9 @@ inline fn Stretch.step(
   physics: Physics,
   safe_squared: Wide,
 ) -> u64 {
+  claim @ticks == old @ticks
+  claim if (old self).is_clear_until(tick) { @is_clear_until(tick + 1) }
+
   edit jolts = @jolts[2 * lanes * tick..2 * lanes * (tick + 1)]
   older.leap_over(newer, jolts, physics)
   for k in 0..2 * lanes { jolts[k] = 0.0 }
@@ -186,7 +203,7 @@ pub type Soups {
   lost: Narrow = [0.0; lanes],
   // The tick in which each empty bowl lost its last drop, counting from 1.
   last_drops: [Size; lanes] = [0; lanes],
-  ticks: Size = 0,
+  pub readonly ticks: Size = 0,
   // These have a bit for each lane.
   pub readonly empty: u32 = 0,
   pub readonly doubtful: u32 = 0,
@@ -197,6 +214,9 @@ pub fn Soups.new() -> Soups { Soups {} }
 // Lets a stretch pass. `stir` gives at least the count of a lane's jolts, with each faded by its
 // age as a wave would be.
 pub inline fn Soups.run(edit self, physics: Physics, edit stretch: Stretch, stir: fn(Lane) -> F64) {
+  claim stretch.ticks == old stretch.ticks and stretch.is_clear()
+  claim @ticks == old @ticks + stretch.ticks
+
   // A spill doesn't change the wave, so all of the waves can come first.
   var risky = @swing(physics, edit stretch)
   while risky != 0 {
@@ -212,6 +232,8 @@ pub inline fn Soups.run(edit self, physics: Physics, edit stretch: Stretch, stir
 
 // Returns a bit for each tick in which some lane may spill.
 simd fn Soups.swing(edit self, physics: Physics, edit stretch: Stretch) -> u64 {
+  claim stretch.ticks == old stretch.ticks and stretch.is_clear()
+
   var safe_squared = [0.0; lanes], now = Heights {}, before = Heights {}, risky: u64 = 0
   for k in 0..lanes { safe_squared[k] = @safe_squared(physics, k) }
   now.assign(@now)
@@ -219,6 +241,8 @@ simd fn Soups.swing(edit self, physics: Physics, edit stretch: Stretch) -> u64 {
 
   // The two sets of heights take turns, so that neither has to be copied.
   for pair in 0..stretch.ticks / 2 {
+    invariant stretch.ticks == old stretch.ticks and stretch.is_clear_until(2 * pair)
+
     risky |= stretch.step(2 * pair, edit before, now, physics, safe_squared)
     risky |= stretch.step(2 * pair + 1, edit now, before, physics, safe_squared)
   }
