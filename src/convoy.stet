@@ -88,8 +88,9 @@ pub type Convoy {
   raw_strips: Strips = Strips(),
   shaped_strips: Strips = Strips(),
   is_charted: Bool,
-  physics: Physics,
-  impulses: Impulses,
+  pub readonly physics: Physics,
+  // The last impulse is what stops a shaped robot, so it can't be nothing.
+  pub readonly impulses: Impulses where it.last > 0,
   // What a wave's size is divided by over each number of ticks, up to a gap.
   fades: List<F64>,
   // The changes in this stretch and the two before it, as a ring.
@@ -98,6 +99,8 @@ pub type Convoy {
   claim @stretch.ticks == @impulses.gap and @stretch.is_clear()
 
 pub fn Convoy.new(setup: Setup, is_charted: Bool) -> Convoy {
+  claim result.impulses == setup.impulses() and result.physics.served == setup.bowl.serving()
+
   (physics, impulses) = (Physics(setup.bowl), setup.impulses())
   fades = List.filled_by(impulses.gap + 1, ticks => (physics.decay * F64(ticks)).exp())
   Convoy { stretch: Stretch(impulses.gap), is_charted, physics, impulses, fades }
@@ -111,19 +114,31 @@ pub fn Convoy.run(edit self, batch: Batch, plans: [Plan], edit outcomes: [Outcom
   proved require every plan in plans { plan.fits(batch) }
   claim never allocates
   claim never uses Soups.run except [Robots.carry]
+  claim @has_same_setup(old self) and outcomes.size == old outcomes.size
+
+  // Each outcome that it's sure of is true to its trip, and it spoils none that was.
+  claim every lane, plan in plans {
+    has_bit32(result, lane) or @is_true(batch, outcomes, plan.trip)
+  }
+
+  claim @spoils_none(batch, old outcomes, outcomes)
 
   var progress = @set_off(batch, plans)
   while not progress.is_over(@physics) {
-    invariant @is_under_way(progress, batch, plans)
+    invariant @has_same_setup(old self) and @is_under_way(progress, batch, plans)
 
     @pass_stretch(edit progress, batch, proof_only(plans))
   }
 
   var doubtful = progress.raw.soups.doubtful | progress.shaped.soups.doubtful
   for lane, plan in plans {
-    if not @finish(edit outcomes[plan.trip], plan, progress.raw, progress.shaped, lane) {
-      doubtful |= u32(1) << lane
+    invariant @spoils_none(batch, old outcomes, outcomes)
+    invariant every done, earlier in plans[..lane] {
+      has_bit32(doubtful, done) or @is_true(batch, outcomes, earlier.trip)
     }
+
+    is_sure = @finish(edit outcomes[plan.trip], batch, plan, progress.raw, progress.shaped, lane)
+    if not is_sure { doubtful |= u32(1) << lane }
   }
 
   doubtful
@@ -131,10 +146,12 @@ pub fn Convoy.run(edit self, batch: Batch, plans: [Plan], edit outcomes: [Outcom
 
 inline fn Convoy.set_off(edit self, batch: Batch, plans: [Plan]) -> Progress {
   proved require every plan in plans { plan.fits(batch) }
-  claim @is_under_way(result, batch, plans)
+  claim @has_same_setup(old self) and @is_under_way(result, batch, plans)
 
   var stops = [never_due; lanes], last_tick = 0, ruler = Ruler(), in_use: u32 = 0
   for lane, plan in plans {
+    invariant waits_for(plans[..lane], @impulses, in_use, last_tick)
+
     in_use |= u32(1) << lane
     if plan.last_stop > 0 { stops[lane] = i32(plan.last_stop) }
     last_tick = max(last_tick, plan.last_stop + @impulses.span())
@@ -165,7 +182,7 @@ inline fn Convoy.pass_stretch(
   plans: ProofOnly<List<Plan>>,
 ) {
   proved require @is_under_way(progress, batch, plans)
-  claim @is_under_way(progress, batch, plans)
+  claim @has_same_setup(old self) and @is_under_way(progress, batch, plans)
 
   (gap, now, earlier) = (@impulses.gap, progress.now, progress.latest)
   latest = slot_after(earlier)
@@ -232,11 +249,22 @@ simd fn Convoy.note_stops(self, edit robots: Robots, stops: [i32; lanes], end: I
 inline fn Convoy.finish(
   self,
   edit made: Outcome,
+  batch: Batch,
   plan: Plan,
   raw: Robots,
   shaped: Robots,
   lane: Lane,
 ) -> Bool {
+  proved require plan.fits(batch)
+  spec moves = batch.moves_of(plan.trip)
+
+  // Each soup has been carried past its robot's last jolt, unless it was gone before that.
+  proved require raw.steering is :raw and raw.have_passed(lane, plan.last_stop)
+  proved require shaped.steering == :shaped(@impulses)
+    and shaped.have_passed(lane, plan.last_stop + 2 * @impulses.gap)
+  claim made.is_true_to(moves, @impulses, @physics.served) or (not result and made == old made)
+
+  proof course.shaped_stops_after(@impulses, moves, plan.last_stop)
   last_impulse = plan.last_stop + @impulses.span()
   shaped_stop = if plan.last_stop == 0 { 0 } else { last_impulse }
   (raw_score, raw_end) = @score(raw, lane, plan.last_stop) else return false

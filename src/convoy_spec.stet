@@ -37,6 +37,33 @@ spec fn Robots.keep_up(self, progress: Progress) -> Bool {
   @soups.ticks == progress.now or not @have_soup(progress.in_use)
 }
 
+spec fn Robots.have_passed(self, lane: Lane, tick: Int) -> Bool {
+  @soups.ticks > tick or has_bit32(@soups.empty, lane)
+}
+
+// Whether each of these trips has its lane in use, and its last impulse by `last_tick`.
+spec fn waits_for(plans: [Plan], impulses: Impulses, in_use: u32, last_tick: Int) -> Bool {
+  plans.size <= lanes and every lane, plan in plans {
+    has_bit32(in_use, lane) and plan.last_stop + 2 * impulses.gap <= last_tick
+  }
+}
+
+pub spec fn Convoy.has_same_setup(self, other: Convoy) -> Bool {
+  @impulses == other.impulses and @physics.served == other.physics.served
+}
+
+// Whether the outcome at a trip's place is true to that trip.
+pub spec fn Convoy.is_true(self, batch: Batch, outcomes: [Outcome], trip: Int) -> Bool {
+  0 <= trip < min(batch.trips(), outcomes.size)
+    and outcomes[trip].is_true_to(batch.moves_of(trip), @impulses, @physics.served)
+}
+
+pub spec fn Convoy.spoils_none(self, batch: Batch, earlier: [Outcome], later: [Outcome]) -> Bool {
+  every trip in 0..batch.trips() {
+    if @is_true(batch, earlier, trip) { @is_true(batch, later, trip) }
+  }
+}
+
 // What holds between one stretch and the next.
 spec fn Convoy.is_under_way(self, progress: Progress, batch: Batch, plans: [Plan]) -> Bool {
   (gap, now) = (@impulses.gap, progress.now)
@@ -46,6 +73,7 @@ spec fn Convoy.is_under_way(self, progress: Progress, batch: Batch, plans: [Plan
     and are_the_changes(@history[earlier].all(), batch, plans, now - 2 * gap, gap)
     and progress.raw.steering is :raw
     and progress.shaped.steering == :shaped(@impulses)
+    and waits_for(plans, @impulses, progress.in_use, progress.last_tick)
     and progress.raw.keep_up(progress)
     and progress.shaped.keep_up(progress)
 }

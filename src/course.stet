@@ -148,6 +148,25 @@ pub proof fn shaped_rests_later(impulses: Impulses, moves: [Move], start: Int) {
   }
 }
 
+// The shaped robot last stops two gaps after the raw one, if they set off at all.
+pub proof fn shaped_stops_after(impulses: Impulses, moves: [Move], raw_stop: Size) {
+  require impulses.last > 0, stops_after(:raw, moves, raw_stop)
+
+  spec gap = impulses.gap
+  claim stops_after(:shaped(impulses), moves, if raw_stop == 0 { 0 } else { raw_stop + 2 * gap })
+
+  shaped_rests_later(impulses, moves, raw_stop)
+  prove every tick in raw_stop..max(duration(moves), raw_stop) + 2 * gap {
+    command_at(moves, tick) == Command {}
+  } by {
+    after_moves(moves, tick)
+    prove is_still(:raw, moves, tick)
+  }
+
+  prove command_at(moves, raw_stop + gap - 1) == Command {}
+  prove command_at(moves, raw_stop + 2 * gap - 1) == Command {}
+}
+
 // The raw robot last stops at the end of the last move that takes it anywhere.
 pub proof fn raw_stops_after(moves: [Move], count: Int) {
   require 0 <= count <= moves.size

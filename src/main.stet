@@ -12,7 +12,11 @@ import ./report
 import ./shift { Detail, Shift }
 import ./tour { Tour }
 import ./trip { Setup, Tuning }
+import ./trip_report
 import ./view
+
+// The reports are only written where they're proved to be true to their trips.
+claim never uses trip_report.write except [Shift.write_reports]
 
 // A robot waiter carries soup with and without input shaping, and compares the spills.
 data Options {

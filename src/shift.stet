@@ -129,6 +129,16 @@ fn Shift.deliver(self, take work: Work) -> Totals {
 }
 
 fn Shift.write_reports(self, batch: Batch, edit page: Page) -> Totals {
+  // Each report is true to the trip whose number it has.
+  claim before trip_report.write(_, number, _, made) {
+    0 < number - batch.earlier <= batch.trips()
+      and made.is_true_to(
+        batch.moves_of(number - batch.earlier - 1),
+        @setup.impulses(),
+        @setup.bowl.serving(),
+      )
+  }
+
   var totals = Totals {}
   for index, made in fleet.outcomes(@setup, batch, is_charted: @detail is :trips) {
     totals.add(made)

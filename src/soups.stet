@@ -48,10 +48,12 @@ pub type Physics {
   pub readonly rim: F64,
   // How far the level falls for each microliter that's lost.
   fall: F64,
-  served: Size,
+  pub readonly served: Size,
 }
 
 pub fn Physics.new(bowl: Bowl) -> Physics {
+  claim result.served == bowl.serving()
+
   millimeter = (bowl.weir() / F64(ticks_per_second)).powi(2).cbrt()
   turn = bowl.turn()
   fade_squared = turn.cos.mul_add(turn.cos, turn.sin * turn.sin)
@@ -369,7 +371,7 @@ pub simd fn Soups.have_settled(self, physics: Physics) -> Bool {
 
 // The tick in which the bowl lost its last drop, counting from 1, or none if it has soup left.
 pub inline fn Soups.emptied_in(self, lane: Lane) -> Size? {
-  if @lost[lane].is_finite() { none } else { @last_drops[lane] }
+  if (@empty >> lane) & 1 == 1 { @last_drops[lane] } else { none }
 }
 
 // In microliters.

@@ -57,6 +57,12 @@ test "every tuning fits in the shaper's history" {
   }
 }
 
+test "every tuning's last impulse has some weight, as a convoy needs" {
+  for bowl in Bowl.all {
+    for tuning in 50..=200 { expect Setup { bowl, tuning }.impulses().last > 0 }
+  }
+}
+
 test "both robots come to rest where the commands lead" (setup: Setup, short: List<ShortMove>) {
   moves = moves_of(short)
   trip = finished(setup, moves)
