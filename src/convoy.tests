@@ -48,3 +48,29 @@ test "there's enough stir for a jolt in every tick" {
   moves = List.filled_by(1500, tick => Move { command: Command { east: i16(tick % 7) }, ticks: 1 })
   expect_enough_stir(Setup { bowl: each(bowl.Bowl.all), tuning: each(50, 200) }, moves)
 }
+
+// The score of a robot that stopped at tick 0 with this slosh, in mm, and a full bowl.
+fn score_with(convoy: Convoy, slosh: F64) -> (Score, Size)? {
+  var robots = Robots { stirring: Stirring { scale: 1.0 }, steering: proof_only(:raw) }
+  robots.slosh_left[0] = slosh * convoy.physics.millimeter
+  convoy.score(robots, 0, 0)
+}
+
+test "a slosh that's within the error of another digit is too close to call" {
+  convoy = Convoy(Setup { bowl: each(bowl.Bowl.all) }, is_charted: false)
+  (edge, units) = each((0.005, 1), (12.345, 1235))
+  expect plain.closing_in(plain.worst_error)
+    .all(offset => score_with(convoy, edge + offset) is none)
+  expect score_with(convoy, edge - 1e-4)?.0.slosh_left == units - 1
+  expect score_with(convoy, edge + 1e-4)?.0.slosh_left == units
+}
+
+test "a slosh that fades to within the error of the rim is too close to call" {
+  (dish, ticks) = (each(bowl.Bowl.all), each(0, 1, 200))
+  convoy = Convoy(Setup { bowl: dish }, is_charted: false)
+  edge = dish.rim / dish.fade(F64(ticks) / 100.0)
+  expect plain.closing_in(plain.worst_error)
+    .all(offset => score_with(convoy, edge + offset) is none)
+  expect score_with(convoy, edge - 1e-4)?.1 == ticks
+  expect score_with(convoy, edge + 1e-4)?.1 == ticks + 1
+}

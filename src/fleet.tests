@@ -99,3 +99,15 @@ test "a trip that's too close to call is left to the plain code" {
   expect convoy.run(batch, List.filled_by(5, trip => Plan(batch, trip)), edit made) == 1 << 1
   expect_plain_outcomes(Setup {}, batch)
 }
+
+// A search found these. A Soup sets the crawl's wave to zero and a lane doesn't, and that's enough
+// to change a drop later on, so a convoy with no bound on its error gets each of them wrong.
+test "trips in which a calmed wave decides a drop" {
+  (dish, moves) = each(
+    (bowl.Bowl.bowl, [east(10, 5929), east(200, 5), east(910, 5)]),
+    (bowl.Bowl.bowl, [east(10, 5917), east(360, 26), east(200, 1)]),
+    (bowl.Bowl.tureen, [east(10, 6789), east(730, 37), east(910, 40)]),
+    (bowl.Bowl.tureen, [east(10, 6784), east(870, 7), east(460, 24)]),
+  )
+  expect_plain_outcomes(Setup { bowl: dish }, batch_of(List.filled(4, moves.list())))
+}

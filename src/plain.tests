@@ -23,6 +23,15 @@ pub fn batch_of(trips: [List<Move>]) -> Batch {
   batch
 }
 
+// The furthest that a lane's wave may be from a Soup's, in mm, which soups.tests checks. The tests
+// of what a convoy decides use this, and not the convoy's own bound.
+pub const worst_error = 4.7e-7
+
+// Offsets on both sides of 0, from `largest` down to a ten-billionth of it.
+pub fn closing_in(largest: F64) -> List<F64> {
+  List.filled_by(34, halvings => largest * 0.5.powi(halvings)).flat_map(size => [-size, size])
+}
+
 // What `write` puts on a page, which starts with room for a report.
 pub fn written(write: fn(edit Page)) -> Text {
   var page = Page()

@@ -73,6 +73,9 @@ pub fn Physics.new(bowl: Bowl) -> Physics {
 // While there's soup left, no lane's crest or slosh is further than this from a Soup's.
 pub inline fn Physics.max_error(self) -> F64 { max_error * @millimeter }
 
+// The same, for a lane that has had this much stir.
+inline fn Physics.error(self, stir: F64) -> F64 { (base_error + calm_error * stir) * @millimeter }
+
 inline fn Physics.headroom(self, lost: F32) -> F64 { @rim + F64(lost) * @fall }
 
 // The size of a wave, from its last two heights.
@@ -322,7 +325,7 @@ inline fn Soups.spill_closely(
   lane: Lane,
   stir: F64,
 ) {
-  error = (base_error + calm_error * stir) * physics.millimeter
+  error = physics.error(stir)
   head = stretch.crests_squared[tick][lane].sqrt() - @headroom(physics, lane)
   drops = drops_over(head - error)
   if drops_over(head + error) != drops { @doubtful |= u32(1) << lane }
