@@ -28,18 +28,28 @@ pub table Problem | message: LogLine {
 type Line = blank | move(Command, ticks: Size) | serve
 
 fn parse_ticks(word: Str) -> Size {
+  claim every ticks: u32 {
+    if usual.is_time(word, ticks) { succeeds and result == ticks }
+  }
+
   seconds = Seconds.read(word) else fail Problem.bad_seconds
   if seconds < 0 { fail Problem.bad_seconds }
   Size.of(seconds.units) else fail Problem.too_long
 }
 
 fn parse_speed(word: Str) -> Speed {
+  claim if usual.is_speed(word) { succeeds and result == 10 * usual.number_in(word) }
+
   cm_per_second = word.to_int() else fail Problem.bad_speed
   if not (1 <= cm_per_second <= top_speed / 10) { fail Problem.bad_speed }
   cm_per_second * 10
 }
 
 fn parse_line(line: [u8]) -> Line {
+  claim every move: Move {
+    if usual.is_usual_for(line, move) { succeeds and result == :move(move.command, move.ticks) }
+  }
+
   (code, _) = line.cut('#')
   text = code.utf8() else fail Problem.unknown_command
   words = text.words().list()

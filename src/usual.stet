@@ -1,6 +1,8 @@
 // A quick reader for moves in their usual form, such as "northeast 0.25 80" or "wait 1.5". That has
 // single spaces, no comment, and a time of under ten seconds. It reads a block of lines side by
 // side, one in each lane, and leaves any others to the full parser.
+part usual_spec
+
 import masks
 import ./motion { Command, Heading, Move, top_speed }
 
@@ -108,6 +110,10 @@ const diagonal_part = u32((Heading.northeast.eastward << 16).ceil_div(1000))
 // Everything here is a u32 and nothing branches, so it all stays in one kind of vector. Numbers
 // wrap only as bits or in two's complement, or on a line that turns out not to be usual.
 inline fn parse(line: Line) -> Parsed {
+  claim every text: List<u8> {
+    if line.is_of(text) { result.is_right_for(text) }
+  }
+
   (first, second, third) = (line.head[0], line.head[1], line.head[2])
   (north, south, wait) = (spells(first, "nort"), spells(first, "sout"), spells(first, "wait"))
   along = north | south
@@ -119,38 +125,131 @@ inline fn parse(line: Line) -> Parsed {
   // short word's space.
   (near, far) = if diagonal != 0 { (third, line.head[3]) } else { (second, third) }
   space = if along != 0 { near >> 8 } else { near }
-  var usual = (along & all_if(second & 0xff == 'h')) | (~along & (wait | east | west))
-  usual &= all_if(space & 0xff == ' ')
+  has_word = ((along & all_if(second & 0xff == 'h')) | (~along & (wait | east | west)))
+    & all_if(space & 0xff == ' ')
 
-  time = zeros ^ (if along != 0 { straddle(near, far, 2) } else { straddle(near, far, 1) })
+  word_size = 5 + (along & 1) + (diagonal & 4)
+  after_word = if along != 0 { straddle(near, far, 2) } else { straddle(near, far, 1) }
+  time = read_time(after_word)
+
+  has_return = all_if(line.tail[1] >> 24 == '\r')
+  (before, last) = (line.tail[0], line.tail[1])
+  ending = if has_return != 0 { straddle(before, last, 3) } else { last }
+  left = line.size -% (word_size + time.size + (has_return & 1))
+  (has_speed, speed) = read_speed(ending, left)
+  usual = has_word & time.is_good & has_speed & (all_if(left == 0) | ~wait)
+
+  part = part_of(speed & usual, diagonal)
+  parsed = Parsed {
+    usual,
+    east: signed(part, east, west),
+    north: signed(part, north, south),
+    ticks: time.ticks,
+  }
+
+  spec reading = Reading {
+    word_size: word_size - 1,
+    eastward: Int(east != 0) - Int(west != 0),
+    northward: Int(north != 0) - Int(south != 0),
+    time_size: time.size,
+    ticks: time.ticks,
+    return_size: has_return & 1,
+    left,
+    speed,
+  }
+
+  prove has_word == 0
+    or line.has_word(reading.word_size, reading.eastward, reading.northward) by bits
+  prove has_word == 0
+    or line.has(
+      word_size,
+      byte_in(after_word, 0),
+      byte_in(after_word, 1),
+      byte_in(after_word, 2),
+      byte_in(after_word, 3),
+    ) by bits
+  prove line.ends_with(reading.return_size, ending) by bits
+  prove is_mask(has_word)
+  prove usual == 0
+    or (usual == u32.max_value()
+      and has_word != 0
+      and time.is_good != 0
+      and has_speed != 0
+      and (left == 0 or wait == 0))
+  prove has_word == 0 or wait != 0 or reading.eastward != 0 or reading.northward != 0 by bits
+  prove usual == 0 or line.has_time(reading.word_size + 1, reading.time_size, reading.ticks)
+  prove usual == 0 or line.has_speed(reading.return_size, reading.left, reading.speed)
+  prove usual == 0 or line.size == word_size + time.size + left + reading.return_size
+  prove usual == 0 or part == if word_size == 10 { speed * 7071 / 1000 } else { 10 * speed }
+  prove usual == 0 or line.reads_as(reading, parsed)
+  proof readings_are_right(line, reading, parsed)
+  parsed
+}
+
+type Time { is_good: u32, size: u32, ticks: u32 }
+
+// Reads the time that these four bytes begin with.
+inline fn read_time(bytes: u32) -> Time {
+  claim is_mask(result.is_good) and result.size <= 4
+  claim result.is_good == 0
+    or spells_time(
+      byte_in(bytes, 0),
+      byte_in(bytes, 1),
+      byte_in(bytes, 2),
+      byte_in(bytes, 3),
+      result.size,
+      result.ticks,
+    )
+
+  time = zeros ^ bytes
   (whole, tenths, hundredths) = (time & 0xff, (time >> 16) & 0xff, time >> 24)
   has_point = all_if((time >> 8) & 0xff == '.' ^ '0')
   has_hundredths = has_point & all_if(hundredths < 10)
-  usual &= all_if(whole < 10) & (~has_point | all_if(tenths < 10))
-  ticks = 100 * whole + 10 * (tenths & has_point) + (hundredths & has_hundredths)
+  Time {
+    is_good: all_if(whole < 10) & (~has_point | all_if(tenths < 10)),
+    size: 1 + (has_point & 2) + (has_hundredths & 1),
+    ticks: 100 * whole + 10 * (tenths & has_point) + (hundredths & has_hundredths),
+  }
+}
 
-  // What's left at the line's end has to be nothing, or a space and up to three digits.
-  has_return = all_if(line.tail[1] >> 24 == '\r')
-  (before, last) = (line.tail[0], line.tail[1])
-  ending = zeros ^ (if has_return != 0 { straddle(before, last, 3) } else { last })
-  word_size = 5 + (along & 1) + (diagonal & 4)
-  time_size = 1 + (has_point & 2) + (has_hundredths & 1)
-  left = line.size -% (word_size + time_size + (has_return & 1))
+// The last `left` of these bytes have to be nothing, or a space and up to three digits. Returns
+// whether they are, and the speed in cm/s.
+inline fn read_speed(bytes: u32, left: u32) -> (u32, u32) {
+  claim is_mask(result.0)
+  claim result.0 == 0
+    or spells_speed(
+      byte_in(bytes, 0),
+      byte_in(bytes, 1),
+      byte_in(bytes, 2),
+      byte_in(bytes, 3),
+      left,
+      result.1,
+    )
+
+  ending = zeros ^ bytes
   spare_bits = Int(((4 -% left) & 3) * 8)
   digits = ending & (u32(0xffff_ff00) <<% spare_bits)
-  has_speed = all_if(left -% 2 <= 2)
+  has_digits = all_if(left -% 2 <= 2)
     & all_if((ending >> spare_bits) & 0xff == ' ' ^ '0')
     & all_if(((digits +% 0x7676_7676) | digits) & 0x8080_8080 == 0)
-    & ~wait
   typed = 100 * ((digits >> 8) & 0xff) + 10 * ((digits >> 16) & 0xff) + (digits >> 24)
   speed = if left == 0 { motion.walking_speed / 10 } else { typed }
-  usual &= (all_if(left == 0) | has_speed) & all_if(speed -% 1 < top_speed / 10)
+  ((all_if(left == 0) | has_digits) & all_if(speed -% 1 < top_speed / 10), speed)
+}
 
-  part = ((speed & usual) *% (if diagonal != 0 { diagonal_part } else { straight_part })) >> 16
-  Parsed {
-    usual,
-    east: (part & east) -% (part & west),
-    north: (part & north) -% (part & south),
-    ticks,
+// One axis's share of a speed in cm/s, in mm/s.
+inline fn part_of(speed: u32, diagonal: u32) -> u32 {
+  claim if speed <= top_speed / 10 {
+    result == if diagonal != 0 { speed * 7071 / 1000 } else { 10 * speed }
   }
+
+  (speed *% (if diagonal != 0 { diagonal_part } else { straight_part })) >> 16
+}
+
+inline fn signed(part: u32, ahead: u32, behind: u32) -> u32 {
+  claim if is_mask(ahead) and is_mask(behind) and part <= top_speed {
+    i32.wrap(result) == (Int(ahead != 0) - Int(behind != 0)) * part
+  }
+
+  (part & ahead) -% (part & behind)
 }
