@@ -90,8 +90,12 @@ pub fn Reader.new() -> Reader { Reader {} }
 // Reads the whole lines at the start of `text`, and returns their size. It stops early if a line
 // leaves the batch with enough in it.
 pub fn Reader.add_lines(edit self, text: [u8], is_enough: fn(Batch) -> Bool) -> Size {
+  claim if succeeds { result == 0 or text.get(result - 1) == '\n' }
+
   var at: Size = 0, block = Block()
   loop {
+    invariant at == 0 or text.get(at - 1) == '\n'
+
     block.read(text, at)
     if block.count == 0 {
       size = text[at..].find('\n') else return at
@@ -104,7 +108,11 @@ pub fn Reader.add_lines(edit self, text: [u8], is_enough: fn(Batch) -> Bool) -> 
     var line = 0
     while line < block.count {
       end = min(line + (~(block.usual >> line)).trailing_zeros(), block.count)
-      if end > line { @add_moves(block.moves[line..end]) }
+      prove every k in line..end { has_bit(block.usual, k) } by {
+        usual.run_is_set(block.usual, line, k)
+      }
+
+      if end > line { @add_usual(text, block, line, end) }
       if end == block.count { break }
       line = end + 1
       @add(parse_line(text[block.starts[end]..block.starts[line] - 1]))
@@ -115,11 +123,23 @@ pub fn Reader.add_lines(edit self, text: [u8], is_enough: fn(Batch) -> Bool) -> 
   }
 }
 
-inline fn Reader.add_moves(edit self, moves: [Move]) {
+// Adds the moves of a run of a block's lines.
+inline fn Reader.add_usual(edit self, text: [u8], block: Block, first: Int, end: Int) {
+  // `parse_line` would have read each of them as the same move.
+  proved require every line in first..end { block.is_right(text, line) }
+  claim if succeeds {
+    @batch.all_moves() == old @batch.all_moves() + block.moves[first..end]
+  }
+
+  moves = block.moves[first..end]
   ticks = moves.sum(move => Int(move.ticks))
   if ticks > max_trip_ticks - @ticks {
     // One of them is too long, and this finds its line.
-    for move in moves { @add(:move(move.command, move.ticks)) }
+    for index, move in moves {
+      invariant @ticks == old @ticks + moves[..index].sum(earlier => Int(earlier.ticks))
+
+      @add(:move(move.command, move.ticks))
+    }
   }
 
   @batch.add_moves(moves)

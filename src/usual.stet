@@ -27,33 +27,65 @@ pub fn Block.new() -> Block { Block {} }
 
 // Reads the next few whole lines from `start`. Near the ends of the text, it finds none.
 pub simd fn Block.read(edit self, text: [u8], start: Size) {
+  claim @starts[0] == start and are_lines(text, @starts, @count)
+  claim every line in 0..@count {
+    if has_bit(@usual, line) { @is_right(text, line) }
+  }
+
   @find_lines(text, start)
   if @count == 0 { return }
 
   var firsts = [u64(0); max_lines], seconds = [u64(0); max_lines], lasts = [u64(0); max_lines]
   for line in 0..@count {
+    invariant every done in 0..line {
+      line_of(firsts[done], seconds[done], lasts[done], @starts[done + 1] - @starts[done] - 1)
+        .is_of(@line(text, done))
+    }
+
     head = text[@starts[line]..@starts[line] + margin]
     (firsts[line], seconds[line]) = (head.load_le64(0), head.load_le64(8))
     lasts[line] = text.load_le64(@starts[line + 1] - 9)
+    proof loads_are_the_line(
+      text,
+      @starts[line],
+      @starts[line + 1] - 1,
+      firsts[line],
+      seconds[line],
+      lasts[line],
+    )
   }
 
   var easts = [i32(0); max_lines], norths = [i32(0); max_lines]
   var ticks = [u32(0); max_lines], is_usual = [u32(0); max_lines]
   for line in 0..max_lines {
-    parsed = parse(Line {
-      head: [low(firsts[line]), high(firsts[line]), low(seconds[line]), high(seconds[line])],
-      tail: [low(lasts[line]), high(lasts[line])],
-      size: u32.wrap(min(@starts[line + 1] - @starts[line] - 1, 255)),
-    })
+    invariant every done in 0..min(line, @count) {
+      is_usual[done] == 0
+        or is_right_move(@line(text, done), easts[done], norths[done], ticks[done])
+    }
 
+    size = @starts[line + 1] - @starts[line] - 1
+    parsed = parse(line_of(firsts[line], seconds[line], lasts[line], size))
+    prove if line < @count { parsed.is_right_for(@line(text, line)) }
     (easts[line], norths[line]) = (i32.wrap(parsed.east), i32.wrap(parsed.north))
     (ticks[line], is_usual[line]) = (parsed.ticks, parsed.usual)
   }
 
   @usual = masks.bitmask_x64(line => is_usual[line] != 0)
   for line in 0..@count {
+    invariant every done in 0..line {
+      if is_usual[done] != 0 { @is_right(text, done) }
+    }
+
     command = Command { east: i16(easts[line]), north: i16(norths[line]) }
     @moves[line] = Move { command, ticks: ticks[line] }
+  }
+}
+
+inline fn line_of(first: u64, second: u64, last: u64, size: Int) -> Line {
+  Line {
+    head: [low(first), high(first), low(second), high(second)],
+    tail: [low(last), high(last)],
+    size: u32.wrap(min(size, 255)),
   }
 }
 
@@ -61,25 +93,57 @@ inline fn low(bytes: u64) -> u32 { u32.wrap(bytes) }
 inline fn high(bytes: u64) -> u32 { u32.wrap(bytes >> 32) }
 
 inline fn Block.find_lines(edit self, text: [u8], start: Size) {
+  claim @starts[0] == start and are_lines(text, @starts, @count)
+
   var at = start, count = 0
   @starts[0] = start
   while count < max_lines and 8 <= at <= text.size - step - margin {
+    invariant @starts[0] == start and are_lines(text, @starts, count)
+    invariant @starts[count] <= at and has_no_end(text, @starts[count], at)
+
     var ends = masks.bitmask_x64(k => text[at + k] == '\n')
     found = ends.count_ones()
 
     // Taking six whether they're there or not saves the processor from guessing how many there are.
-    for k in 0..6 { @starts[count + k + 1] = at + take_first(edit ends) + 1 }
-    for k in 6..found { @starts[count + k + 1] = at + take_first(edit ends) + 1 }
+    for k in 0..6 {
+      invariant @starts[0] == start and ends.count_ones() == max(found - k, 0)
+      invariant is_partway(text, @starts, count + min(k, found), at, ends)
+
+      spec noted = count + min(k, found)
+      prove noted + Int(ends != 0) == count + min(k + 1, found)
+      @note_end(text, count + k, at, edit ends, proof_only(noted))
+    }
+
+    for k in 6..found {
+      invariant @starts[0] == start and ends.count_ones() == max(found - k, 0)
+      invariant is_partway(text, @starts, count + min(k, found), at, ends)
+
+      @note_end(text, count + k, at, edit ends, proof_only(count + k))
+    }
+
     (count, at) = (count + found, at + step)
   }
 
   @count = min(count, max_lines)
 }
 
-inline fn take_first(edit mask: u64) -> Int {
-  first = masks.first_set_bit(mask)
-  mask = masks.clear_first_set_bit(mask)
-  first
+// Takes the first of `ends`, and notes that the line after this one starts there. If there's none,
+// it notes something past the `found` lines that are real.
+inline fn Block.note_end(
+  edit self,
+  text: [u8],
+  line: Int,
+  at: Size,
+  edit ends: u64,
+  found: ProofOnly<Int>,
+) {
+  proved require is_partway(text, @starts, found, at, ends)
+    and (line == found or (line > found and ends == 0))
+  claim @starts[0] == (old @starts)[0] and ends.count_ones() == max((old ends).count_ones() - 1, 0)
+  claim is_partway(text, @starts, found + Int(old ends != 0), at, ends)
+
+  @starts[line + 1] = at + masks.first_set_bit(ends) + 1
+  ends = masks.clear_first_set_bit(ends)
 }
 
 // A line's first 16 bytes and its last 8, four at a time.

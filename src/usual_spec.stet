@@ -65,6 +65,74 @@ pub spec fn is_command(word: [u8], speed: Int, command: Command) -> Bool {
     and any heading: Heading { word == heading.name and command == heading.at(speed) }
 }
 
+// Whether the first `count` lines are whole ones, with none left out between them.
+pub spec fn are_lines(text: [u8], starts: [Size], count: Int) -> Bool {
+  0 <= count < starts.size
+    and every line in 0..count { is_line(text, starts[line], starts[line + 1] - 1) }
+}
+
+pub spec fn is_line(text: [u8], start: Int, end: Int) -> Bool {
+  0 <= start <= end < text.size and text[end] == '\n' and has_no_end(text, start, end)
+}
+
+spec fn has_no_end(text: [u8], from: Int, to: Int) -> Bool {
+  every at in from..to { text.get(at) != '\n' }
+}
+
+// Whether `count` lines have been found, and `ends` has the other lines' ends in this step.
+spec fn is_partway(text: [u8], starts: [Size], count: Int, at: Int, ends: u64) -> Bool {
+  are_lines(text, starts, count)
+    and 0 <= at <= text.size - step
+    and starts[count] <= at + step
+    and has_no_end(text, starts[count], at)
+    and every k in 0..64 {
+      has_bit(ends, k) == (at + k >= starts[count] and text[at + k] == '\n')
+    }
+}
+
+spec fn Block.line(self, text: [u8], line: Int) -> [u8] {
+  if not (0 <= line < max_lines) { return [] }
+  (start, end) = (@starts[line], @starts[line + 1] - 1)
+  if start <= end <= text.size { text[start..end] } else { [] }
+}
+
+// Whether this line is the usual way to write the move that the block has for it.
+pub spec fn Block.is_right(self, text: [u8], line: Int) -> Bool {
+  0 <= line < max_lines and is_usual_for(@line(text, line), @moves[line])
+}
+
+spec fn is_right_move(text: [u8], east: Int, north: Int, ticks: Int) -> Bool {
+  every move: Move {
+    if move.command.east == east and move.command.north == north and move.ticks == ticks {
+      is_usual_for(text, move)
+    }
+  }
+}
+
+proof fn loads_are_the_line(
+  text: [u8],
+  start: Size,
+  end: Size,
+  first: u64,
+  second: u64,
+  last: u64,
+) {
+  require start <= end, 8 <= end <= text.size, start + margin <= text.size
+  require first == text.load_le64(start),
+    second == text.load_le64(start + 8),
+    last == text.load_le64(end - 8)
+
+  spec line = line_of(first, second, last, end - start)
+  claim line.is_of(text[start..end])
+
+  loaded_word_has_bytes(text, start)
+  loaded_word_has_bytes(text, start + 8)
+  loaded_word_has_bytes(text, end - 8)
+  prove every k in 0..8 { line.at(k) == byte_of(first, k) } by bits
+  prove every k in 8..16 { line.at(k) == byte_of(second, k - 8) } by bits
+  prove every k in 1..9 { line.back(k) == byte_of(last, 8 - k) } by bits
+}
+
 spec fn byte_in(word: u32, index: Int) -> u8 { u8.wrap(word >> (8 * (index & 3))) }
 
 // One of the line's first 16 bytes.
@@ -213,9 +281,7 @@ spec fn Parsed.is_move(self, move: Move) -> Bool {
 
 // Whether it's the right move for the text, if it says that the line is usual.
 spec fn Parsed.is_right_for(self, text: [u8]) -> Bool {
-  @usual == 0 or every move: Move {
-    if @is_move(move) { is_usual_for(text, move) }
-  }
+  @usual == 0 or is_right_move(text, i32.wrap(@east), i32.wrap(@north), @ticks)
 }
 
 proof fn readings_are_right(line: Line, reading: Reading, parsed: Parsed) {
@@ -309,4 +375,9 @@ spec fn heading_for(eastward: Int, northward: Int) -> Heading {
   }
 
   if eastward > 0 { :east } else { :west }
+}
+
+pub proof fn run_is_set(mask: u64, first: Int, bit: Int) {
+  require 0 <= first <= bit < 64
+  claim if bit < first + (~(mask >> first)).trailing_zeros() { has_bit(mask, bit) }
 }
