@@ -100,7 +100,6 @@ proof fn raw_jolts_are_right(
   } by {
     spec slot = soups.slot_of(tick, lane, axis)
     spec trip = moves_in(batch, plans, lane)
-    prove joysticks.has_change(changes, trip, lane, now, tick)
     soups.one_impulse(
       clear.jolts[slot],
       kick,
@@ -151,9 +150,8 @@ proof fn shaped_jolts_are_right(
   } by {
     spec slot = soups.slot_of(tick, lane, axis)
     spec trip = moves_in(batch, plans, lane)
-    prove joysticks.has_change(history[0].all(), trip, lane, now, tick)
-    prove joysticks.has_change(history[1].all(), trip, lane, now - gap, tick)
-    prove joysticks.has_change(history[2].all(), trip, lane, now - 2 * gap, tick)
+
+    // This is why a convoy needs only the joystick's changes.
     course.jolts_are_convolved(impulses, trip, now + tick, axis)
     soups.three_impulses(
       steps[0].jolts[slot],

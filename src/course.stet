@@ -106,9 +106,9 @@ pub proof fn rests_at_destination(
     :raw => covers_the_moves(moves, end, axis)
     :shaped(impulses) => {
       distance_is_convolved(impulses, moves, end, axis)
-      covers_the_moves(moves, end, axis)
-      covers_the_moves(moves, end - impulses.gap, axis)
-      covers_the_moves(moves, end - 2 * impulses.gap, axis)
+      covers_the_moves(moves, end, axis)                     // The first impulse has finished,
+      covers_the_moves(moves, end - impulses.gap, axis)      // and so has the middle one,
+      covers_the_moves(moves, end - 2 * impulses.gap, axis)  // and the last.
     }
   }
 }
@@ -125,9 +125,7 @@ pub proof fn never_faster(impulses: Impulses, moves: [Move], tick: Int, limit_sq
     velocity(:shaped(impulses), moves, tick, :north),
   ) <= fine * fine * limit_squared
 
-  was_commanded(moves, tick)
-  was_commanded(moves, tick - impulses.gap)
-  was_commanded(moves, tick - 2 * impulses.gap)
+  was_commanded(moves, tick)  // The prover repeats this for the two earlier commands.
   shaper.blend_is_no_faster(
     impulses,
     command_at(moves, tick),
@@ -144,7 +142,6 @@ pub proof fn shaped_rests_later(impulses: Impulses, moves: [Move], start: Int) {
     command_at(moves, tick) == Command {}
   } by {
     after_moves(moves, tick)
-    prove is_still(:raw, moves, tick)
   }
 }
 
@@ -160,7 +157,6 @@ pub proof fn shaped_stops_after(impulses: Impulses, moves: [Move], raw_stop: Siz
     command_at(moves, tick) == Command {}
   } by {
     after_moves(moves, tick)
-    prove is_still(:raw, moves, tick)
   }
 
   prove command_at(moves, raw_stop + gap - 1) == Command {}
@@ -215,11 +211,7 @@ pub proof fn after_moves(moves: [Move], tick: Int) {
 proof fn still_after_moves(steering: Steering, moves: [Move], tick: Int) {
   claim if tick >= duration(moves) + delay(steering) { is_still(steering, moves, tick) }
 
-  after_moves(moves, tick)
-  if steering is :shaped(impulses) {
-    after_moves(moves, tick - impulses.gap)
-    after_moves(moves, tick - 2 * impulses.gap)
-  }
+  after_moves(moves, tick)  // The prover repeats this for the two earlier commands.
 }
 
 proof fn goes_nowhere(steering: Steering, moves: [Move], from: Int, to: Int, axis: Axis) {

@@ -40,9 +40,6 @@ type Tables {
 fn Tables.new() -> Tables {
   var plain = [Piece<4>(""); 1000], thousandths = [u64(0); 1000]
   for number in 0..1000 {
-    invariant every done in 0..number { plain[done].text() == decimal(done) }
-    invariant every done in 0..number { spells_thousandths(thousandths[done], done) }
-
     plain[number] = Piece("{number}")
     thousandths[number] = thousandths_entry(number)
   }

@@ -25,7 +25,6 @@ pub fn outcomes(setup: Setup, batch: Batch, is_charted: Bool) -> List<Outcome> {
   var end: Size = plans.size
   spec fresh = convoy
   while end > 0 {
-    invariant convoy.has_same_setup(fresh) and made.size == plans.size and end <= plans.size
     invariant every plan in plans[end..] { fresh.is_true(batch, made, plan.trip) }
 
     group = plans[max(end - lanes, 0)..end]
@@ -49,7 +48,6 @@ pub fn outcomes(setup: Setup, batch: Batch, is_charted: Bool) -> List<Outcome> {
     end -= taken.size
   }
 
-  prove every plan in unsorted { fresh.is_true(batch, made, plan.trip) }
   prove every trip in 0..batch.trips() {
     unsorted[trip].trip == trip and fresh.is_true(batch, made, trip)
   }

@@ -54,7 +54,6 @@ pub simd fn Plan.new(batch: Batch, trip: Size) -> Plan {
   spec var count = moves.size
   for index, move in reverse moves {
     invariant count == index and last_stop == duration(moves[..count])
-    invariant every later in moves[count..] { later.ticks == 0 or later.command == motion.stop }
 
     if move.ticks > 0 and move.command != motion.stop { break }
     last_stop -= move.ticks
@@ -80,9 +79,6 @@ inline fn Cursor.next_move(edit self, moves: [Move]) -> Move? {
   }
 
   while @next < @end {
-    invariant old @next <= @next <= @end
-    invariant is_same_course(moves[@next..@end], moves[old @next..@end])
-
     moves.prefetch(@next + 8)
     move = moves[@next]
     @next += 1
@@ -106,10 +102,6 @@ pub fn Joysticks.new(batch: Batch, plans: [Plan]) -> Joysticks {
 
   var joysticks = Joysticks {}
   for lane, plan in plans {
-    invariant every k in 0..lanes {
-      joysticks.lane_is_at(batch, moves_in(batch, plans[..lane], k), k, 0)
-    }
-
     (next, end) = batch.bounds_of(plan.trip)
     (joysticks.cursors[lane], joysticks.due[lane]) = (Cursor { next, end }, 0)
   }
@@ -132,11 +124,6 @@ pub simd fn Joysticks.read(
 
   changes.clear()
   (moves, end) = (batch.all_moves(), i32(now + ticks))
-  prove every k in 0..lanes {
-    @has_read(batch, moves_in(batch, plans, k), k, now, ticks, changes.all())
-  } by {
-    starts_to_read(self, batch, moves_in(batch, plans, k), k, now, ticks)
-  }
 
   // If the lanes take turns, the processor needn't guess how many moves each one has.
   loop {
@@ -151,10 +138,6 @@ pub simd fn Joysticks.read(
     }
 
     while waiting != 0 {
-      invariant every k in 0..lanes {
-        @has_read(batch, moves_in(batch, plans, k), k, now, ticks, changes.all())
-      }
-
       invariant every k in 0..lanes {
         if has_bit32(waiting, k) { @due[k] < end }
       }

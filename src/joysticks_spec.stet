@@ -116,18 +116,6 @@ spec fn Joysticks.has_changed(
     }
 }
 
-proof fn starts_to_read(
-  joysticks: Joysticks,
-  batch: Batch,
-  trip: [Move],
-  lane: Lane,
-  now: Int,
-  ticks: Ticks,
-) {
-  require joysticks.lane_is_at(batch, trip, lane, now)
-  claim joysticks.has_read(batch, trip, lane, now, ticks, [])
-}
-
 proof fn reads_on(
   earlier: Joysticks,
   later: Joysticks,

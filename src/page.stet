@@ -62,8 +62,6 @@ fn Page.put_thousands(edit self, number: Size) {
   claim @written() == (old self).written() + decimal_with_commas(number)
 
   proof digits.thousands_split_off(number)
-  prove decimal_with_commas(number)
-    == decimal_with_commas(number / 1000) + "," + digits.three_digits(number % 1000)
   @put_with_commas(number / 1000)
   @put(",")
   @size = digits.put_last_digits(edit @bytes, @size, number % 1000, 3)

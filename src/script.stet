@@ -94,8 +94,6 @@ pub fn Reader.add_lines(edit self, text: [u8], is_enough: fn(Batch) -> Bool) -> 
 
   var at: Size = 0, block = Block()
   loop {
-    invariant at == 0 or text.get(at - 1) == '\n'
-
     block.read(text, at)
     if block.count == 0 {
       size = text[at..].find('\n') else return at
@@ -108,9 +106,6 @@ pub fn Reader.add_lines(edit self, text: [u8], is_enough: fn(Batch) -> Bool) -> 
     var line = 0
     while line < block.count {
       end = min(line + (~(block.usual >> line)).trailing_zeros(), block.count)
-      prove every k in line..end { has_bit(block.usual, k) } by {
-        usual.run_is_set(block.usual, line, k)
-      }
 
       if end > line { @add_usual(text, block, line, end) }
       if end == block.count { break }

@@ -159,11 +159,7 @@ pub inline fn Stretch.add_impulse(edit self, changes: Changes, physics: Physics,
   claim @is_pushed_from(old self, physics.kick, weight, changes.all())
 
   kick = physics.kick * F64(weight) / F64(fine)
-  for index, change in changes.all() {
-    invariant @is_pushed_from(old self, physics.kick, weight, changes.all()[..index])
-
-    @jolt(change, kick)
-  }
+  for change in changes.all() { @jolt(change, kick) }
 }
 
 // Runs one tick, and returns its bit if some lane's crest is over `safe_squared`.

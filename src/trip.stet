@@ -138,6 +138,8 @@ pub inline fn Trip.run<E>(edit self, moves: [Move], watch: fn(Trip) fails E) {
       invariant @has_same_gear(old self) and @ticks == start.ticks + tick
       invariant @raw.position.east == start.raw.position.east + fine * tick * move.command.east
       invariant @raw.position.north == start.raw.position.north + fine * tick * move.command.north
+
+      // A new trip is on its course at every tick, which is what `watch` sees.
       invariant if old @ticks == 0 { @follows(moves) }
 
       spec earlier = self
@@ -154,12 +156,12 @@ pub inline fn Trip.run<E>(edit self, moves: [Move], watch: fn(Trip) fails E) {
   spec released = self
   while not @is_over() {
     invariant @has_same_gear(old self) and @ticks >= released.ticks
-    invariant @raw.position == released.raw.position
     invariant if old @ticks == 0 { @follows(moves) }
 
     spec earlier = self
     @tick(motion.stop)
     prove if old @ticks == 0 { @follows(moves) } by {
+      // The course calls for a stop from here on.
       course.after_moves(moves, earlier.ticks)
       keeps_following(earlier, self, moves)
     }

@@ -58,6 +58,8 @@ proof fn keeps_following(earlier: Trip, now: Trip, moves: [Move]) {
   claim now.follows(moves)
 
   spec gap = now.shaper.impulses.gap
+
+  // The shaper's history has the two earlier commands that the course blends.
   prove ago(now.shaper.commands, 1 + gap) == command_at(moves, earlier.ticks - gap)
   prove ago(now.shaper.commands, 1 + 2 * gap) == command_at(moves, earlier.ticks - 2 * gap)
 }

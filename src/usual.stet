@@ -65,7 +65,6 @@ pub simd fn Block.read(edit self, text: [u8], start: Size) {
 
     size = @starts[line + 1] - @starts[line] - 1
     parsed = parse(line_of(firsts[line], seconds[line], lasts[line], size))
-    prove if line < @count { parsed.is_right_for(@line(text, line)) }
     (easts[line], norths[line]) = (i32.wrap(parsed.east), i32.wrap(parsed.north))
     (ticks[line], is_usual[line]) = (parsed.ticks, parsed.usual)
   }
@@ -107,7 +106,6 @@ inline fn Block.find_lines(edit self, text: [u8], start: Size) {
     // Taking six whether they're there or not saves the processor from guessing how many there are.
     for k in 0..6 {
       invariant @starts[0] == start and ends.count_ones() == max(found - k, 0)
-      invariant is_partway(text, @starts, count + min(k, found), at, ends)
 
       spec noted = count + min(k, found)
       prove noted + Int(ends != 0) == count + min(k + 1, found)
@@ -233,7 +231,6 @@ inline fn parse(line: Line) -> Parsed {
       byte_in(after_word, 3),
     ) by bits
   prove line.ends_with(reading.return_size, ending) by bits
-  prove is_mask(has_word)
   prove usual == 0
     or (usual == u32.max_value()
       and has_word != 0
@@ -241,11 +238,9 @@ inline fn parse(line: Line) -> Parsed {
       and has_speed != 0
       and (left == 0 or wait == 0))
   prove has_word == 0 or wait != 0 or reading.eastward != 0 or reading.northward != 0 by bits
-  prove usual == 0 or line.has_time(reading.word_size + 1, reading.time_size, reading.ticks)
   prove usual == 0 or line.has_speed(reading.return_size, reading.left, reading.speed)
   prove usual == 0 or line.size == word_size + time.size + left + reading.return_size
   prove usual == 0 or part == if word_size == 10 { speed * 7071 / 1000 } else { 10 * speed }
-  prove usual == 0 or line.reads_as(reading, parsed)
   proof readings_are_right(line, reading, parsed)
   parsed
 }

@@ -124,13 +124,6 @@ proof fn loads_are_the_line(
 
   spec line = line_of(first, second, last, end - start)
   claim line.is_of(text[start..end])
-
-  loaded_word_has_bytes(text, start)
-  loaded_word_has_bytes(text, start + 8)
-  loaded_word_has_bytes(text, end - 8)
-  prove every k in 0..8 { line.at(k) == byte_of(first, k) } by bits
-  prove every k in 8..16 { line.at(k) == byte_of(second, k - 8) } by bits
-  prove every k in 1..9 { line.back(k) == byte_of(last, 8 - k) } by bits
 }
 
 spec fn byte_in(word: u32, index: Int) -> u8 { u8.wrap(word >> (8 * (index & 3))) }
@@ -306,11 +299,6 @@ proof fn reading_is_right(line: Line, text: [u8], reading: Reading, parsed: Pars
   claim is_usual_for(text, move)
 
   spec word_size = reading.word_size
-  spec time_end = word_size + 1 + reading.time_size
-  spec end = time_end + reading.left
-  prove size_without_return(text) == end
-  prove text[word_size] == ' '
-  time_is_right(line, text, word_size + 1, reading.time_size, reading.ticks)
   if reading.left > 0 {
     speed_is_right(line, text, reading.return_size, reading.left, reading.speed)
   }
@@ -319,11 +307,6 @@ proof fn reading_is_right(line: Line, text: [u8], reading: Reading, parsed: Pars
     line, text, word_size, reading.eastward, reading.northward, reading.speed, move.command,
   )
   prove is_usual_with(text, word_size, reading.time_size, move)
-}
-
-proof fn time_is_right(line: Line, text: [u8], at: Int, size: Int, ticks: Int) {
-  require line.is_of(text), line.has_time(at, size, ticks), 0 <= at <= 10, at + size <= text.size
-  claim is_time(text[at..at + size], ticks)
 }
 
 proof fn speed_is_right(line: Line, text: [u8], return_size: Int, left: Int, speed: Int) {
@@ -360,8 +343,7 @@ proof fn word_is_right(
 
   if eastward != 0 or northward != 0 {
     spec heading = heading_for(eastward, northward)
-    prove text[..size] == heading.name by { cases heading }
-    prove command == heading.at(10 * speed) by { cases heading }
+    prove text[..size] == heading.name
   }
 }
 
@@ -375,9 +357,4 @@ spec fn heading_for(eastward: Int, northward: Int) -> Heading {
   }
 
   if eastward > 0 { :east } else { :west }
-}
-
-pub proof fn run_is_set(mask: u64, first: Int, bit: Int) {
-  require 0 <= first <= bit < 64
-  claim if bit < first + (~(mask >> first)).trailing_zeros() { has_bit(mask, bit) }
 }
