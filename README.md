@@ -54,7 +54,7 @@ and any trip that has too few others of its length beside it. The rest of `drive
 faster, and prints the same:
 - Trips are cut into batches, which run on all cores and are printed in order (src/shift.stet).
 - A *convoy* runs 32 trips side by side in vector lanes (src/convoy.stet). It convolves the
-  joystick's changes with the same impulses, and keeps only the latest of them.
+  joystick's changes with the same impulses, and keeps only the latest of them, in arrays.
 - A convoy's soup uses cheaper arithmetic, with a bound on its error (src/soups.stet). If a drop, a
   bar or a printed digit is within that bound of changing, the trip is made again by the plain
   code. That's about one trip in a thousand on a tour, and one in a hundred in a rough log.
@@ -74,21 +74,62 @@ long when the machine was busy. Writing the CSV's 500 MB to a file doubles its t
 One long trip uses one core, at about 15 ns a tick. `STET_CORES=1` keeps any run to one core.
 
 ## What's proved
-The three weights are never negative, and sum to exactly one. The rest is proved of the plain code,
-and not of a convoy:
-- At every tick, the shaped robot's velocity is the convolution of the commands with the impulses.
-- That velocity is never faster than the fastest of the three commands that it blends.
-- Once the joystick is released and the shaper has finished, both robots are at exactly the same spot.
-- A tick of the shaper allocates no memory.
-- No more soup is lost than was served.
+src/course.stet says what a trip's moves call for at each tick: the raw robot's velocity is the
+command, and the shaped robot's is the convolution of the commands with the impulses. The plain code
+and the convoys are both proved against that *course*. The proofs are about calls that return, so
+they don't rule out a panic.
+
+**The course**
+- The three weights are never negative, and sum to exactly one.
+- So both robots come to rest at exactly the spot where the moves lead.
+- The shaped robot is never faster than the fastest move.
+
+**Every trip that `drive` or `tour` reports,** whether or not a convoy made it
+- Each travel time is when that robot last stops on its course, and by then it has driven exactly
+  to the reported spot.
+- No more soup is lost than was served. A convoy caps its figure there.
+
+This holds of the figures that are passed to the report's writer, under that trip's number. Laying
+them out, and adding up the totals, are only tested.
+
+**A convoy** keeps no velocities or positions, so its claims are about what its soups feel.
+- In every lane and tick, the jolt that's handed to a soup is the change in its own robot's velocity
+  on the course. Its rounding is under 1e-10, where the smallest change makes about 1e-6.
+- A soup is carried past its robot's last jolt, unless its bowl is empty by then.
+- A run allocates no memory, however long its trips are.
+
+What a lane's soup does with those jolts is only tested.
+
+**The plain code**
+- At every tick, the shaped robot's velocity is the convolution of the commands with the impulses,
+  and is no faster than the fastest of the three that it blends. A tick of the shaper allocates no
+  memory.
+- When a trip is over, in `play` too, both robots have stopped at exactly the same spot.
+- Each soup is jolted by the change in its own robot's velocity.
+- Soup spills in a tick just when its crest tops the rim and there's some left, and no more is lost
+  than was served. The rim's height above the soup is within 0.001 mm of what the dish's size and
+  the soup that's left make it. How much spills is only tested.
+
+**Reading and writing**
+- The quick parser cuts the text into whole lines, and each move that it supplies is the one that
+  the full parser would read from that line. Gathering the lines into trips is only tested.
+- The number writers give the decimal digits of a count, with its commas, or as hundredths or
+  thousandths. Rounding a float to such a count is only tested.
+
+A convoy's proofs also need its last impulse to have some weight, and a jolt's scale to be at most
+1. Those two are checked as it's set up, and the tests try every bowl's scale and every tuning.
 
 ## What's only tested
-- A convoy reports just what the plain code does. Its bound on errors was worked out by hand. It
-  adds up only the raw robot's position, and reports that for both.
-- The quick parser and the number writers agree with plain ones, and a script checks long runs
-  against what the program printed before it was tuned.
+- A convoy's soup lost, slosh left, count of ticks and bars are just what the plain code gives. That
+  includes spilling just when the soup tops the rim.
+- Its bounds on errors were worked out by hand, and aren't proved. The tests set each against a
+  count of its worst roundings, drive a lane as far from a plain soup as calming can, and steer
+  waves to the edge of a drop, a digit or a bar. They also check the count of jolts that feeds the
+  bound, at every tick.
+- A script checks long runs against what the program printed before it was tuned, on one core and
+  on all of them.
 - The impulses suit the bowl: a tuned shaper leaves under 1% of the slosh.
-- The wave follows the oscillator's equation, and soup spills just when it tops the rim.
+- The wave follows the oscillator's equation, and nothing more could spill once a trip is over.
 - Neither robot hits a table or a wall in `play` or `tour`.
-- Reading moves, the reports, the screen and the speed. A script also checks the CSV against a
-  convolution of its own.
+- Reading the other lines, the reports, the screen and the speed. A script also checks the CSV
+  against a convolution of its own.

@@ -9,7 +9,7 @@ import ./trip { Setup }
 // A convoy takes as long as its longest trip would take this many times by itself.
 const convoy_cost = 3
 
-// Each trip's outcome is the one that `outcome.of_moves` gives. Only what's claimed is proved.
+// Each trip's outcome is the one that `outcome.of_moves` gives. Beyond the claims, that's tested.
 pub fn outcomes(setup: Setup, batch: Batch, is_charted: Bool) -> List<Outcome> {
   claim result.size == batch.trips()
   claim every trip, made in result {

@@ -15,7 +15,7 @@ import ./trip { Setup, Tuning }
 import ./trip_report
 import ./view
 
-// The reports are only written where they're proved to be true to their trips.
+// Reports are only written by the function that has a claim about their figures.
 claim never uses trip_report.write except [Shift.write_reports]
 
 // A robot waiter carries soup with and without input shaping, and compares the spills.
