@@ -66,10 +66,10 @@ long when the machine was busy. Writing the CSV's 500 MB to a file doubles its t
 
 | Load | Time | Memory |
 |-|-|-|
-| `tour --trips 200000 --print totals` | 0.07 s | 4 MB |
-| `tour --trips 200000` | 0.10 s | 6 MB |
+| `tour --trips 200000 --print totals` | 0.07 s | 5 MB |
+| `tour --trips 200000` | 0.10 s | 7 MB |
 | `tour --trips 10000 --print ticks` | 0.07 s | 5 MB |
-| `drive`, with 5 million lines in 20,000 trips | 0.06 s | 8 MB |
+| `drive`, with 5 million lines in 20,000 trips | 0.06 s | 9 MB |
 
 One long trip uses one core, at about 15 ns a tick. `STET_CORES=1` keeps any run to one core.
 
