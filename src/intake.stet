@@ -29,6 +29,9 @@ pub fn Intake.new(take input: io.Reader, detail: Detail) -> Intake { Intake { in
 
 // Returns none at the end of the input.
 pub fn Intake.next(edit self) -> Batch? {
+  // Input that's cut short never passes for the whole of it.
+  claim if succeeds and result is none { @has_ended }
+
   @read_until(batch => batch.trips() > 0)
   if @input.size() is not none {
     @fill_batch()

@@ -32,3 +32,41 @@ test "a busy pipe isn't taken for one that has ended" {
     expect intake.next() fails io.Error { reason: :busy, .. }
   }
 }
+
+data Piece { size: Int where 1 <= it <= 20, pause_ms: Int where 0 <= it <= 8 }
+
+// The pauses are on both sides of the intake's patience, and the failure can come inside a line.
+test "a pipe gives each trip that it finished, and then its end or its failure" (
+  pieces: List<Piece>,
+  reason: FsError,
+) {
+  failure = each(none, some(reason), some(FsError.busy), some(FsError.canceled))
+  lines = List.filled_by(40, trip => "wait {trip + 1}\nserve\n").join("")
+  var arrivals = List<Arrival>(), sent = 0
+  for piece in pieces.first_items(20) {
+    bytes = copy lines.bytes[sent..sent + piece.size]
+    arrivals.push(Arrival { pause: Duration.from_ms(piece.pause_ms), bytes })
+    sent += piece.size
+  }
+
+  if failure is none {
+    arrivals.push(Arrival { pause: 0s, bytes: copy lines.bytes[sent..] })
+  }
+
+  finished = if failure is none { 40 } else { lines[..sent].count("serve\n") }
+
+  var ticks = List<Int>(), reported: FsError? = none
+  with Stdin = FakePipe { arrivals, failure } {
+    var intake = Intake(io.stdin(), :trips)
+    {
+      while intake.next() is some(batch) {
+        ticks.extend(batch.all_moves().map(move => Int(move.ticks)))
+      }
+    } catch io.Error(error) {
+      reported = error.reason
+    }
+  }
+
+  expect ticks == List.filled_by(finished, trip => 100 * (trip + 1))
+  expect reported == failure
+}
