@@ -33,18 +33,24 @@ pub fn Intake.next(edit self) -> Batch? {
   claim if succeeds and result is none { @has_ended }
 
   @read_until(batch => batch.trips() > 0)
+  if @reader.batch.trips() == 0 {
+    failure = @failure else return none
+    match failure {
+      :bad_line(bad) => fail bad
+      :unreadable(error) => fail error
+    }
+  }
+
   if @input.size() is not none {
     @fill_batch()
   } else {
     tasks.limit_waits(patience, () => @fill_batch())
+
+    // That's how the wait runs out. If the input itself is busy, the next read will say so again.
     if @failure is some(:unreadable(io.Error { reason: :busy | :canceled, .. })) { @failure = none }
   }
 
-  if @reader.take_trips() is some(batch) { return batch }
-  match try @failure {
-    :bad_line(bad) => fail bad
-    :unreadable(error) => fail error
-  }
+  @reader.take_trips() else panic("the batch has a trip")
 }
 
 fn Intake.fill_batch(edit self) {
@@ -52,7 +58,7 @@ fn Intake.fill_batch(edit self) {
   @read_until(batch => detail.is_full(batch))
 }
 
-fn Intake.read_until(edit self, is_enough: fn(Batch) -> Bool) {
+inline fn Intake.read_until(edit self, is_enough: fn(Batch) -> Bool) {
   while not @has_ended and @failure is none and not is_enough(@reader.batch) {
     @read_some(is_enough) catch e {
       @failure = match e {
