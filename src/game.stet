@@ -44,6 +44,8 @@ pub type Game {
   setup: Setup,
   rng: Rng,
 }
+  // The raw robot keeps its distance from the tables and the walls.
+  claim room.is_clear(@trip.raw.position)
 
 pub fn Game.new(setup: Setup, seed: Int) -> Game {
   var rng = random.new(seed)
@@ -68,6 +70,9 @@ fn Game.read_joystick(edit self) -> Command {
 }
 
 pub fn Game.tick(edit self) {
+  // It only gets anywhere by driving there, even from one trip to the next.
+  claim @trip.raw.position == (old @trip.raw.position).after_tick(@trip.raw.velocity)
+
   command = @read_joystick()
   if command == motion.stop and @trip.ticks == 0 { return }  // The clock starts at the first move.
   if command != motion.stop and @served is not none { @begin_trip() }

@@ -36,6 +36,29 @@ test "the next move starts a trip with fresh bowls" {
   expect game.raw.puddles.is_empty() and game.final_totals().trips == 2
 }
 
+// The game's own trips start wherever the last one ended, and `drive`'s at the origin.
+test "a later trip goes on from the table, and scores what `drive` would" (
+  setup: Setup,
+  seed: Int,
+) {
+  var game = Game(setup, seed)
+  game.deliver()
+  (at_table, first) = (game.trip.raw.position, game.totals)
+  away: Heading = if at_table.north > room.main_aisle * millimeter { :south } else { :north }
+  game.steer(away)
+  game.wait(50)
+  game.steer(none)
+  game.wait(500)
+
+  made = outcome.of_moves(setup, [motion.Move { command: away.at(600), ticks: 50 }], false)
+  var expected = copy first
+  expected.add(made)
+  totals = game.final_totals()
+  expect totals.trips == 2 and totals.raw == expected.raw and totals.shaped == expected.shaped
+  expect game.trip.shaped.position
+    == motion.Position { east: at_table.east, north: at_table.north + made.position.north }
+}
+
 test "stopping anywhere else serves nobody" {
   var game = Game(Setup {}, 1)
   game.steer(:east)

@@ -172,6 +172,17 @@ test "play drives the robots, and prints the totals on quitting" with scenarios 
   })
 }
 
+test "play uses the bowl and the tuning that I chose" with scenarios {
+  with_tool(() => {
+    process = start_command("play --bowl cup --tuning 200", has_terminal: true)
+    expect becomes_true(1s, () => screen(process).contains("raw  318.1 mL left"))
+    process.type_text("d")
+    _ = tasks.sleep(12s)
+    shown = screen(process)
+    expect shown.contains("raw     10.75 s") and shown.contains("shaped  11.39 s")
+  })
+}
+
 test "play needs a terminal" with scenarios {
   with_tool(() => {
     result = run_command("play")

@@ -14,8 +14,11 @@ const clearance = 300
 // How near it has to be to serve.
 const reach = 450
 
+// Nothing in the room is longer than it's wide.
+pub type Length = Int where -width <= it <= width
+
 pub data Point { east: Int, north: Int }
-pub data Area { west: Int, south: Int, east: Int, north: Int }
+pub data Area { west: Length, south: Length, east: Length, north: Length }
 
 pub const kitchen = Point { east: 450, north: main_aisle }
 
@@ -41,13 +44,13 @@ pub fn Point.position(self) -> Position {
 }
 
 // Whether the position is in the area, once that's grown by `margin` on each side.
-fn Area.holds(self, position: Position, margin: Int) -> Bool {
+fn Area.holds(self, position: Position, margin: Length) -> Bool {
   (@west - margin) * millimeter <= position.east <= (@east + margin) * millimeter
     and (@south - margin) * millimeter <= position.north <= (@north + margin) * millimeter
 }
 
 // Whether the position is over `margin` from every table, and at least that from the walls.
-pub fn is_clear(position: Position, margin: Int = clearance) -> Bool {
+pub fn is_clear(position: Position, margin: Length = clearance) -> Bool {
   floor = Area { west: 0, south: 0, east: width, north: depth }
   floor.holds(position, -margin)
     and not tables.any(number => top_of(number).holds(position, margin))
