@@ -30,6 +30,7 @@
 - A typed trip can last up to about 37 years, which is what the exact odometer holds at top speed.
 - `tour` drives each leg at 25 to 90 cm/s, and waits up to half a second at each corner.
 - In `play`, a bumper releases the joystick when the raw robot comes within 30 cm of anything. A
-  table is served once both robots have stopped within 45 cm of it and no more can spill.
+  table is served once both robots have stopped within 45 cm of it and no more can spill. Both
+  distances are along each axis, so they're 42 and 64 cm on the diagonal from a table's corner.
 - `play` pauses while the terminal is too small. Quitting prints the totals, with the trip under way.
 - The exit code is 1 for a bad line, and 2 for a bad option, an unreadable file or no terminal.

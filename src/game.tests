@@ -27,6 +27,27 @@ test "stopping at the table serves it once, and brings a new order" (seed: Int) 
   expect game.raw.puddles.size > game.shaped.puddles.size
 }
 
+// At top speed both robots spill as they set off, and the shaped one's wave is soon gone.
+test "a robot leaves puddles only while its own soup spills" {
+  var game = Game(Setup {}, 1), raw = Set<Point>(), shaped = Set<Point>()
+  for _ in 0..6 { game.speed_up() }
+  game.steer(:east)
+  for _ in 0..400 {
+    earlier = copy game.trip
+    game.tick()
+    raw.extend(puddle_since(earlier.raw, game.trip.raw))
+    shaped.extend(puddle_since(earlier.shaped, game.trip.shaped))
+  }
+
+  expect game.raw.puddles == raw and game.shaped.puddles == shaped
+  expect raw.size > shaped.size > 0
+}
+
+fn puddle_since(earlier: Robot, now: Robot) -> List<Point> {
+  if now.soup.lost == earlier.soup.lost { return [] }
+  [Point { east: snap(now.position.east), north: snap(now.position.north) }]
+}
+
 test "the next move starts a trip with fresh bowls" {
   var game = Game(Setup {}, 1)
   game.deliver()

@@ -39,3 +39,18 @@ test "the shaped robot trails the raw one, over the raw one's puddles" {
 test "the clock runs while a robot moves" {
   expect lines_of(driven_east(100))[20].starts_with("shaped  1.00 s, 0.0 mL lost")
 }
+
+test "each robot's line has its own loss on finished trips" {
+  var game = Game(Setup {}, 1)
+  top = room.top_of(game.order)
+  game.steer(:east)
+  while game.trip.raw.position.east < top.west * millimeter { game.tick() }
+  game.steer(if top.south > room.main_aisle { :north } else { :south })
+  for _ in 0..1000 { game.tick() }
+
+  lines = lines_of(game)
+  (raw, shaped) = (game.trip.raw.soup.lost, game.trip.shaped.soup.lost)
+  expect lines[0].contains("is served") and raw > shaped + 100
+  expect lines[18].contains("(on finished trips: {report.milliliters(raw)})")
+  expect lines[20].contains("(on finished trips: {report.milliliters(shaped)})")
+}

@@ -12,3 +12,19 @@ test "each spot serves its own table alone" {
   expect can_serve(other, spot_for(at).position()) == (at == other)
   expect not can_serve(other, kitchen.position())
 }
+
+test "a table is served from up to 45 cm along each axis" {
+  number = tables[each(0..6)]
+  top = top_of(number)
+  (west, south) = (top.west - 450, top.south - 450)
+  (east, north) = (top.east + 450, top.north + 450)
+  expect can_serve(number, Point { east: west, north: south }.position())
+  expect can_serve(number, Point { east, north }.position())
+  beyond = each(
+    Point { east: west - 1, north: top.south },
+    Point { east: east + 1, north: top.south },
+    Point { east: top.west, north: south - 1 },
+    Point { east: top.west, north: north + 1 },
+  )
+  expect not can_serve(number, beyond.position())
+}
