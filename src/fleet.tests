@@ -81,6 +81,12 @@ test "a trip that's much longer than the rest runs by itself" {
   expect_plain_outcomes(Setup {}, batch)
 }
 
+test "trips that are too long for a lane's clock run by themselves" {
+  (ticks, is_a_convoy) = each((u32(1) << 30, true), (u32(1) << 31, false))
+  batch = batch_of(List.filled(4, [east(500, ticks)].list()))
+  expect is_worth_a_convoy(List.filled_by(4, trip => Plan(batch, trip))) == is_a_convoy
+}
+
 // The other tests would pass even if every trip were left to the plain code.
 test "a convoy is sure of ordinary trips" {
   var tour = Tour(1), batch = Batch(), convoy = Convoy(Setup {}, is_charted: true)

@@ -1,0 +1,10 @@
+import ./motion { Move }
+import ./plain { batch_of }
+
+// Ten minutes of rows take a few megabytes.
+test "a long trip's rows aren't held in memory" with Pages = SparePages {} {
+  (ticks, is_held) = each((u32(1000), true), (u32(60_000), false))
+  batch = batch_of([[Move { command: motion.stop, ticks }]])
+  work = Shift { setup: Setup {}, detail: :ticks }.work_on(batch)
+  expect (work is :done(_, _)) == is_held
+}
