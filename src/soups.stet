@@ -32,7 +32,8 @@ const narrow_error = F32(6.0 / F64(1 << 24))
 // A wave this small is set to zero, before its square can become subnormal and slow.
 const negligible = 1e-12
 
-pub type Kick = F64 where -1.0 <= it <= 0.0
+// The claims about jolts are in multiples of this, so they'd say nothing if it were near 0.
+pub type Kick = F64 where -1.0 <= it <= -0.1
 
 // A bowl's constants. Heights are in a unit that makes a tick's spill just its head to the 1.5.
 pub type Physics {
@@ -375,7 +376,8 @@ pub inline fn Soups.emptied_in(self, lane: Lane) -> Size? {
 
 // In microliters.
 pub inline fn Soups.lost_in(self, physics: Physics, lane: Lane) -> Size {
-  @lost[lane].to_int_clamped(0, physics.served)
+  if @emptied_in(lane) is not none { return physics.served }
+  @lost[lane].to_int(0, physics.served - 1) else panic("a bowl that isn't empty has soup left")
 }
 
 // Calls `visit` for each lane whose bit is set.
