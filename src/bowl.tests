@@ -36,19 +36,29 @@ test "the wave follows a damped oscillator's equation" {
   }
 }
 
-test "soup spills just when it tops the rim" (bowl: Bowl, jolts: List<Jolt>) {
+fn expect_spills_just_over_rim(bowl: Bowl, jolts: [Jolt]) {
   var soup = Soup(bowl)
-  for jolt in jolts.first_items(20) {
+  for jolt in jolts {
     soup.jolt(F64(jolt.east), F64(jolt.north))
     for _ in 0..jolt.ticks {
       had_lost = soup.lost
-      level = F64(soup.served - had_lost) / (pi * bowl.radius * bowl.radius)
+      level = bowl.depth - F64(had_lost) / (pi * bowl.radius * bowl.radius)
       soup.advance()
       is_over = level + soup.east.height.hypot(soup.north.height) > bowl.depth + bowl.rim
       expect (soup.lost > had_lost) == (is_over and had_lost < soup.served)
       expect had_lost <= soup.lost <= soup.served
     }
   }
+}
+
+test "soup spills just when it tops the rim" (bowl: Bowl, jolts: List<Jolt>) {
+  expect_spills_just_over_rim(bowl, jolts.first_items(20))
+}
+
+// The last crest is 0.000016 mm over, which is less than rounding the serving would move its level.
+test "a crest that only just tops the rim spills" {
+  jolt = Jolt { east: 702, north: 202, ticks: 132 }
+  expect_spills_just_over_rim(:cup, List.filled(8, jolt) + [Jolt { ..jolt, ticks: 37 }])
 }
 
 test "waves that are each below the rim can top it together" {
