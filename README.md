@@ -72,6 +72,7 @@ long when the machine was busy. Writing the CSV's 500 MB to a file doubles its t
 | `drive`, with 5 million lines in 20,000 trips | 0.06 s | 9 MB |
 
 One long trip uses one core, at about 15 ns a tick. `STET_CORES=1` keeps any run to one core.
+`drive` holds a trip's moves until it ends, at 8 bytes each.
 
 ## What's proved
 src/course.stet says what a trip's moves call for at each tick: the raw robot's velocity is the
@@ -87,14 +88,16 @@ they don't rule out a panic.
 **Every trip that `drive` or `tour` reports,** whether or not a convoy made it
 - Each travel time is when that robot last stops on its course, and by then it has driven exactly
   to the reported spot.
-- No more soup is lost than was served. A convoy caps its figure there.
+- No more soup is lost than was served. In a convoy that's checked on every trip, with a panic if
+  it fails.
 
 This holds of the figures that are passed to the report's writer, under that trip's number. Laying
 them out, and adding up the totals, are only tested.
 
 **A convoy** keeps no velocities or positions, so its claims are about what its soups feel.
 - In every lane and tick, the jolt that's handed to a soup is the change in its own robot's velocity
-  on the course. Its rounding is under 1e-10, where the smallest change makes about 1e-6.
+  on the course, times a scale. Its rounding is under 1e-10, where the smallest change makes over
+  1e-6. That the scale is the right one for the bowl is only tested.
 - A soup is carried past its robot's last jolt, unless its bowl is empty by then.
 - A run allocates no memory, however long its trips are.
 
@@ -105,19 +108,24 @@ What a lane's soup does with those jolts is only tested.
   and is no faster than the fastest of the three that it blends. A tick of the shaper allocates no
   memory.
 - When a trip is over, in `play` too, both robots have stopped at exactly the same spot.
-- Each soup is jolted by the change in its own robot's velocity.
+- Each soup is jolted by the change in its own robot's velocity. The size of the wave that this
+  raises is only tested.
 - Soup spills in a tick just when its crest tops the rim and there's some left, and no more is lost
   than was served. The rim's height above the soup is within 0.001 mm of what the dish's size and
   the soup that's left make it. How much spills is only tested.
+- In `play`, the raw robot only gets anywhere by driving there, and is always at a spot that the
+  bumper counts as clear. Which spots those are is only tested.
 
 **Reading and writing**
+- `drive` only takes its input for finished once it has noted the input's end. That a failed read is
+  never noted as the end, and is reported after the trips before it, is only tested.
 - The quick parser cuts the text into whole lines, and each move that it supplies is the one that
   the full parser would read from that line. Gathering the lines into trips is only tested.
 - The number writers give the decimal digits of a count, with its commas, or as hundredths or
   thousandths. Rounding a float to such a count is only tested.
 
-A convoy's proofs also need its last impulse to have some weight, and a jolt's scale to be at most
-1. Those two are checked as it's set up, and the tests try every bowl's scale and every tuning.
+A convoy's proofs also need its last impulse to have some weight, and a jolt's scale to be from 0.1
+to 1. Those two are checked as it's set up, and the tests try every bowl's scale and every tuning.
 
 ## What's only tested
 - A convoy's soup lost, slosh left, count of ticks and bars are just what the plain code gives. That
@@ -130,6 +138,7 @@ A convoy's proofs also need its last impulse to have some weight, and a jolt's s
   on all of them.
 - The impulses suit the bowl: a tuned shaper leaves under 1% of the slosh.
 - The wave follows the oscillator's equation, and nothing more could spill once a trip is over.
-- Neither robot hits a table or a wall in `play` or `tour`.
+- The shaped robot hits no table or wall in `play`, and neither robot does in `tour`.
+- Each trip in `play` has the bowl and the tuning that were chosen.
 - Reading the other lines, the reports, the screen and the speed. A script also checks the CSV
   against a convolution of its own.
