@@ -1,30 +1,29 @@
 # Notes
 
 ## Open questions
-- SPEC.md calls the soup a linear oscillator, but doesn't say what a spill does to it. Here a spill
-  lowers the soup, and changes neither the wave nor its period. So rough raw driving can raise a
-  wave that's taller than the soup is deep, and empty the bowl. The other choice is for a spill to
-  take energy from the wave, which would lower the losses, most of all the raw robot's.
-- Should an empty bowl serve a table? In `play` it does. The other choice is to send the robots back
-  to the kitchen.
-- Should a line have a longest size? It has none, so `drive` holds a whole line before it judges it,
-  and an endless input with no line ends uses up memory. A limit would also refuse a huge comment.
+None.
 
 ## Rules that must always hold
 1. The shaped robot and the raw one come to rest at exactly the same spot.
 2. Shaping never drives faster than the fastest speed that I commanded.
 3. The shaper's output, tick by tick, is the plain convolution of my commands with its impulses,
-   whose weights sum to one.
+   whose weights sum to one. Under a speed limit, those are the slowed commands.
 4. With the shaper tuned to the bowl, almost no slosh is left when a move ends: under 1% of the wave
    that the same change of speed raises without it.
 5. Soup spills whenever it tops the rim and never otherwise, and no more is lost than was served.
 6. Millions of ticks run in seconds, and the shaper needs no more memory for a longer trip.
 7. A trip's report is exactly what running it alone, a tick at a time, would give. It doesn't depend
    on the trips around it, the number of cores or the processor.
+8. Under any speed limit, both robots stop exactly where they would without it, and neither goes
+   faster than its limit or my fastest move.
+9. A best limit is the highest that spills nothing, if any does, and `--limit N` with that number
+   gives that robot the same time, loss and slosh.
+10. Splitting a move over several lines changes no answer.
 
 ## Other rules
 - A robot takes up a new velocity at once, with no limit on its acceleration.
 - Each trip starts with full, still bowls. Soup that spills after the stop counts toward the trip.
+- A spill lowers the soup, and changes neither the wave nor its period.
 - Travel time runs from the start of a trip to that robot's last stop, so a wait before a move counts
   and one at the end doesn't. "Slosh left" is the size of the wave at that stop.
 - An empty bowl shows "no soup" and no waves. The CSV still gives its oscillator's height.
@@ -35,10 +34,21 @@
   It skips a trip with no lines, and stops at the first bad line or failed read, after the trips
   before it and with no totals.
 - A typed trip can last up to about 37 years, which is what the exact odometer holds at top speed.
+  A speed limit may stretch it past that. A line has no longest size.
 - `tour` drives each leg at 25 to 90 cm/s, and waits up to half a second at each corner.
+- `--limit N` slows each *leg*, which is an unbroken run of ticks in one heading within a trip. Lines
+  that take no time don't break it. Waits, and moves at or under the limit, stay as they are. A
+  faster move becomes as many whole ticks at the limit as its distance allows, and what's left over
+  joins the leg's next faster move, or else makes one last, slower tick at the leg's end.
+- That's counted in whole mm/s along each axis. On a diagonal, the limit is what a move typed at
+  N cm/s would command. A tour visits the same tables with any limit.
+- With `--limit best`, a robot that loses no soup on the trip as given has no limit, and one that
+  spills at every limit gets 1. Both charts take the time scale of the robot whose moves last
+  longer, waits included. The totals give no count of ticks, and `--print ticks` is a bad option.
 - In `play`, a bumper releases the joystick when the raw robot comes within 30 cm of anything. A
   table is served once both robots have stopped within 45 cm of it and no more can spill. Both
   distances are along each axis, so they're 42 and 64 cm on the diagonal from a table's corner.
+  An empty bowl still serves a table.
 - `play` pauses while the terminal is too small. Quitting prints the totals, with the trip under way.
 - The exit code is 1 for a bad line, and 2 for a bad option, input that can't be read, output that
   can't be written or no terminal. A closed output pipe ends it quietly, with 141.

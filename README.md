@@ -47,7 +47,7 @@ serve it. Try taking a corner at 100 cm/s, where even the shaped robot spills.
 The shaper (src/shaper.stet) is a ZVD shaper in integers, so nothing is rounded as it runs. A tick
 takes three multiplications for each axis, and one ring buffer of 512 bytes. The soup
 (src/bowl.stet) is the slowest wave of a round bowl, with 3% damping, and pours over the rim as
-water does over a weir.
+water does over a weir. A spill lowers the soup and leaves the wave alone, so large losses are rough.
 
 That plain code, a tick at a time (src/trip.stet), defines every answer. It runs `play`, the CSV,
 and any trip that has too few others of its length beside it. The rest of `drive` and `tour` goes
