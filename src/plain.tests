@@ -1,9 +1,10 @@
 // The plain versions of the code that's been tuned, and trips to compare the two on.
 import ./batch { Batch }
 import ./chart { Bars, Chart }
-import ./motion { Command, Move, Position, millimeter }
+import ./motion { Command, Heading, Move, Position, millimeter }
 import ./page { Page }
 import ./report
+import ./slowing { Limit }
 import ./tour { Route }
 import ./trip { Robot, Setup, Trip }
 
@@ -11,6 +12,41 @@ pub data ShortMove { command: Command, ticks: u8 }
 
 pub fn moves_of(short: [ShortMove]) -> List<Move> {
   short.first_items(20).map(move => Move { command: move.command, ticks: move.ticks })
+}
+
+// A line that could be typed. With no heading it's a wait, and its speed is in cm/s.
+pub data Typed { heading: Heading?, speed: Limit, ticks: Int where 0 <= it <= 60 }
+
+pub fn Typed.move(self) -> Move {
+  Move { command: @heading?.at(10 * @speed) else motion.stop, ticks: u32(@ticks) }
+}
+
+// The ticket's rule for a speed limit, a tick at a time. Returns each tick's command.
+pub fn slowed_ticks(lines: [Typed], limit: Limit) -> List<Command> {
+  var slowed = List<Command>()
+  for leg in lines.flat_map(line => List.filled(line.ticks, line)).chunks_by(tick => tick.heading) {
+    top = leg[0].heading?.at(10 * limit) else motion.stop
+    var owed = motion.stop
+    for tick in leg {
+      command = tick.move().command
+      if tick.speed <= limit or tick.heading is none {
+        slowed.push(command)
+        continue
+      }
+
+      var east = Int(owed.east) + command.east, north = Int(owed.north) + command.north
+      while east.abs() >= Int(top.east).abs() and north.abs() >= Int(top.north).abs() {
+        slowed.push(top)
+        (east, north) = (east - top.east, north - top.north)
+      }
+
+      owed = Command { east: i16(east), north: i16(north) }
+    }
+
+    if owed != motion.stop { slowed.push(owed) }
+  }
+
+  slowed
 }
 
 pub fn batch_of(trips: [List<Move>]) -> Batch {

@@ -1,0 +1,84 @@
+// Slows a trip's moves to a speed limit, and keeps their route.
+import ./motion { Command, Heading, Move, Speed }
+
+pub const highest = motion.top_speed / 10
+
+// In cm/s.
+pub type Limit = Int where 1 <= it <= highest
+
+type Sign = Int where -1 <= it <= 1
+
+// A heading, as the way that it goes along each axis. A wait goes along neither.
+data Bearing { east: Sign = 0, north: Sign = 0 }
+
+// A pace is the speed along each axis that's moved on, in mm/s.
+fn Bearing.at(self, pace: Speed) -> Command {
+  Command { east: i16(@east * pace), north: i16(@north * pace) }
+}
+
+// The pace of a move that's typed at the limit.
+fn Bearing.top_pace(self, limit: Limit) -> Speed {
+  heading: Heading = if @east != 0 and @north != 0 { :northeast } else { :east }
+  heading.at(10 * limit).east
+}
+
+fn bearing_and_pace(command: Command) -> (Bearing, Speed) {
+  (east, north) = (Int(command.east), Int(command.north))
+  (bearing, pace) =
+    (Bearing { east: east.sign(), north: north.sign() }, max(east.abs(), north.abs()))
+  if bearing.at(pace) != command { panic("the joystick only has eight headings") }
+  (bearing, pace)
+}
+
+// An unbroken run of ticks in one heading.
+type Leg {
+  bearing: Bearing = Bearing {},
+  // The distance that its faster moves have yet to cover, as the pace that would take one tick.
+  left_over: Speed = 0,
+}
+
+// Adds a move that's faster than `top_pace`.
+fn Leg.stretch(edit self, edit slowed: List<Move>, pace: Speed, ticks: u32, top_pace: Speed) {
+  distance = @left_over + pace * ticks
+  hold(edit slowed, @bearing.at(top_pace), distance / top_pace)
+  @left_over = distance % top_pace
+}
+
+fn Leg.end(self, edit slowed: List<Move>) {
+  if @left_over > 0 {
+    slowed.push(Move { command: @bearing.at(@left_over), ticks: 1 })
+  }
+}
+
+// A Move lasts up to 16 months, and a longer time takes several.
+fn hold(edit slowed: List<Move>, command: Command, ticks: Size) {
+  var left = ticks
+  while left > 0 {
+    piece = min(left, Int(u32.max_value()))
+    slowed.push(Move { command, ticks: u32(piece) })
+    left -= piece
+  }
+}
+
+// Moves that take no time are left out.
+pub fn slow(moves: [Move], limit: Limit) -> List<Move> {
+  var slowed = List<Move>(), leg = Leg {}
+  for move in moves {
+    if move.ticks == 0 { continue }
+    (bearing, pace) = bearing_and_pace(move.command)
+    if bearing != leg.bearing {
+      leg.end(edit slowed)
+      leg = Leg { bearing }
+    }
+
+    top_pace = bearing.top_pace(limit)
+    if pace <= top_pace {
+      slowed.push(move)
+    } else {
+      leg.stretch(edit slowed, pace, move.ticks, top_pace)
+    }
+  }
+
+  leg.end(edit slowed)
+  slowed
+}
