@@ -41,6 +41,7 @@ serve it. Try taking a corner at 100 cm/s, where even the shaped robot spills.
 | `--bowl cup\|bowl\|tureen` | The dish, which sets the slosh period |
 | `--tuning 50..200` | The period that the shaper assumes, as a percentage of the real one |
 | `--print trips\|totals\|ticks` | For `drive` and `tour`. `ticks` is CSV, in mm/s, mm and microliters |
+| `--limit 1..120` | For `drive` and `tour`. Slows any faster move to this many cm/s, and keeps the route |
 | `--trips N`, `--seed N` | For `tour` |
 
 ## How it works

@@ -1,5 +1,6 @@
 // Some consecutive trips, with their moves in one list. It's the work that a core is given.
 import ./motion { Move }
+import ./slowing { Limit }
 import ./tour { Route }
 
 // One huge trip doesn't make the next batch set aside room for more moves than this.
@@ -50,6 +51,18 @@ pub fn Batch.end_trip(edit self, route: Route? = none) {
   @ticks += @moves[start..].sum(move => Int(move.ticks))
   @ends.push(@moves.size)
   if route is some(known) { @routes.push(known) }
+}
+
+// The same finished trips, under a speed limit. One that takes no time is left with no moves.
+pub fn Batch.slowed(self, limit: Limit) -> Batch {
+  var slowed = Batch { earlier: @earlier, routes: @routes }
+  for trip in 0..@trips() {
+    slowed.moves.extend(slowing.slow(@moves_of(trip), limit))
+    slowed.ends.push(slowed.moves.size)
+  }
+
+  slowed.ticks = slowed.moves.sum(move => Int(move.ticks))
+  slowed
 }
 
 // Takes out the finished trips, if there are any.

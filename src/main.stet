@@ -10,6 +10,7 @@ import ./game { Game }
 import ./intake { BadLine, Intake }
 import ./report
 import ./shift { Detail, Shift }
+import ./slowing { Limit }
 import ./tour { Tour }
 import ./trip { Setup, Tuning }
 import ./trip_report
@@ -33,12 +34,14 @@ type Command =
 
 data DriveOptions {
   print: Detail = :trips,  // a report on each trip, just the totals, or every tick as CSV
+  limit: Limit?,           // a speed limit, in cm/s
 }
 
 data TourOptions {
   trips: Size = 4,         // how many bowls to deliver
   seed: Int = 1,           // picks the tables and the driver's pace
   print: Detail = :trips,  // a report on each trip, just the totals, or every tick as CSV
+  limit: Limit?,           // a speed limit, in cm/s
 }
 
 Options is cli.Cli {
@@ -53,13 +56,13 @@ type NoScreen { reason: LogLine }
 // Each trip is reported as soon as it's been typed.
 fn drive(setup: Setup, file: cli.File?, options: DriveOptions) {
   intake = Intake(io.reader_or_stdin(file?.path()), options.print)
-  shift = Shift { setup, detail: options.print }
+  shift = Shift { setup, detail: options.print, limit: options.limit }
   shift.begin()
   shift.run(intake, Intake.next)
 }
 
 fn serve_tables(setup: Setup, options: TourOptions) {
-  shift = Shift { setup, detail: options.print }
+  shift = Shift { setup, detail: options.print, limit: options.limit }
   shift.begin()
   shift.run(Orders { tour: Tour(options.seed) }, (edit orders) => orders.next(options))
 }

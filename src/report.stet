@@ -2,6 +2,7 @@
 import ./motion { ticks_per_second }
 import ./outcome { Outcome, Score }
 import ./shaper
+import ./slowing { Limit }
 import ./trip { Setup }
 
 pub fn seconds(ticks: Int) -> Text { "{(F64(ticks) / F64(ticks_per_second)).to_fixed(2)} s" }
@@ -24,6 +25,8 @@ pub fn describe_setup(setup: Setup) -> Text {
     + "{percent(impulses.middle)} after {seconds(impulses.gap)}, "
     + "{percent(impulses.last)} after {seconds(impulses.span())}.\n"
 }
+
+pub fn describe_limit(limit: Limit) -> Text { "The speed limit is {limit} cm/s.\n" }
 
 pub fn row(name: Str, time: Str, lost: Str, last: Str) -> Text {
   "  {name.pad_end(6)} {time.pad_start(12)} {lost.pad_start(15)} {last.pad_start(11)}\n"

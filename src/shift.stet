@@ -7,6 +7,7 @@ import ./fleet
 import ./motion { Position }
 import ./page { Page }
 import ./report { Totals }
+import ./slowing { Limit }
 import ./tick_rows { TickRows }
 import ./trip { Setup, Trip }
 import ./trip_report
@@ -37,7 +38,7 @@ pub fn Detail.is_full(self, batch: Batch) -> Bool {
     or (self is :ticks and rows_in(batch) >= batch_rows)
 }
 
-pub data Shift { setup: Setup, detail: Detail }
+pub data Shift { setup: Setup, detail: Detail, limit: Limit? = none }
 
 // The CSV has no totals, so its work leaves them empty.
 type Work = done(Page, Totals) | too_long_to_hold(Batch)
@@ -56,9 +57,10 @@ locked port Pages = SparePages { lend, give_back }
 
 // Prints the heading, which comes before any input is read.
 pub fn Shift.begin(self) {
+  heading = report.describe_setup(@setup) + (@limit.map(report.describe_limit) else "")
   print(match @detail {
-    :trips => report.describe_setup(@setup) + chart.legend
-    :totals => report.describe_setup(@setup)
+    :trips => heading + chart.legend
+    :totals => heading
     :ticks => tick_rows.header
   })
 }
@@ -99,7 +101,8 @@ pub inline fn Shift.run<S: Owned, E: Copy>(
   if @detail is not :ticks { print(totals.describe()) }
 }
 
-fn Shift.work_on(self, take batch: Batch) -> Work {
+fn Shift.work_on(self, take given: Batch) -> Work {
+  batch = if @limit is some(limit) { given.slowed(limit) } else { take given }
   if @detail is :ticks and rows_in(batch) > max_held_rows { return :too_long_to_hold(batch) }
   var page = Pages.lend()
   if @detail is not :totals and @detail.is_full(batch) { page.reserve(page_room) }
