@@ -48,7 +48,7 @@ pub inline fn Batch.add_moves(edit self, moves: [Move]) { @moves.extend(moves) }
 pub fn Batch.end_trip(edit self, route: Route? = none) {
   start = @start_of(@trips())
   if start == @moves.size { return }
-  @ticks += @moves[start..].sum(move => Int(move.ticks))
+  @ticks += motion.ticks_in(@moves[start..])
   @ends.push(@moves.size)
   if route is some(known) { @routes.push(known) }
 }
@@ -61,7 +61,7 @@ pub fn Batch.slowed(self, limit: Limit) -> Batch {
     slowed.ends.push(slowed.moves.size)
   }
 
-  slowed.ticks = slowed.moves.sum(move => Int(move.ticks))
+  slowed.ticks = motion.ticks_in(slowed.moves)
   slowed
 }
 

@@ -65,8 +65,9 @@ pub fn Scale.new(impulses: Impulses, move_ticks: Int) -> Scale {
 
 pub type Chart { raw: Strip = Strip {}, shaped: Strip = Strip {}, scale: Scale }
 
-pub fn Chart.new(setup: Setup, moves: [Move]) -> Chart {
-  Chart { scale: Scale(setup.impulses(), moves.sum(move => Int(move.ticks))) }
+// It's drawn as if the moves took at least `min_ticks`.
+pub fn Chart.new(setup: Setup, moves: [Move], min_ticks: Int = 0) -> Chart {
+  Chart { scale: Scale(setup.impulses(), max(motion.ticks_in(moves), min_ticks)) }
 }
 
 // Call this after each tick.

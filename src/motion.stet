@@ -22,6 +22,8 @@ pub const stop = Command {}
 // The joystick, held still for a while.
 pub data Move { command: Command, ticks: u32 }
 
+pub inline fn ticks_in(moves: [Move]) -> Int { moves.sum(move => Int(move.ticks)) }
+
 // A sum of Velocities, one for each tick.
 pub data Position { east: Int = 0, north: Int = 0 }
 

@@ -73,8 +73,9 @@ pub fn Outcome.of(trip: Trip) -> Outcome {
   }
 }
 
-// Makes a trip from the origin, a tick at a time.
-pub fn of_moves(setup: Setup, moves: [Move], is_charted: Bool) -> Outcome {
+// Makes a trip from the origin, a tick at a time. Its chart is drawn as if the moves took at least
+// `min_ticks`.
+pub fn of_moves(setup: Setup, moves: [Move], is_charted: Bool, min_ticks: Int = 0) -> Outcome {
   claim result.is_true_to(moves, setup.impulses(), setup.bowl.serving())
 
   var trip = Trip(setup, Position {})
@@ -83,7 +84,7 @@ pub fn of_moves(setup: Setup, moves: [Move], is_charted: Bool) -> Outcome {
     return Outcome.of(trip)
   }
 
-  var chart = Chart(setup, moves)
+  var chart = Chart(setup, moves, min_ticks)
   trip.run(moves, now => chart.watch(now))
   (raw_bars, shaped_bars) = chart.finish(trip)
   Outcome { ..Outcome.of(trip), raw_bars, shaped_bars }

@@ -1,0 +1,63 @@
+// Finds the highest speed limit at which each robot loses no soup.
+import ./motion { Move, Position }
+import ./outcome { Outcome }
+import ./slowing { Limit, slow }
+import ./trip { Setup, Trip }
+
+type Side = raw | shaped
+
+// A robot that needs no limit has none.
+pub data Limits { raw: Limit?, shaped: Limit? }
+
+type Spill {}
+
+// Whether that robot loses any soup, even after it stops. The trip is given up at the first drop,
+// so most limits are ruled out in a few ticks.
+fn spills(setup: Setup, moves: [Move], side: Side) -> Bool {
+  var trip = Trip(setup, Position {})
+  trip.run(moves, now => {
+    lost = match side {
+      :raw => now.raw.soup.lost
+      :shaped => now.shaped.soup.lost
+    }
+
+    if lost > 0 { fail Spill {} }
+  }) catch Spill(_) {
+    return true
+  }
+
+  false
+}
+
+fn limit_for(setup: Setup, moves: [Move], side: Side) -> Limit? {
+  if not spills(setup, moves, side) { return none }
+
+  // Slower isn't always safer, so no limit says anything about the next one.
+  for limit in reverse 2..slowing.highest + 1 {
+    if not spills(setup, slow(moves, limit), side) { return limit }
+  }
+
+  1
+}
+
+pub fn Limits.new(setup: Setup, moves: [Move]) -> Limits {
+  Limits { raw: limit_for(setup, moves, :raw), shaped: limit_for(setup, moves, :shaped) }
+}
+
+fn moves_under(moves: [Move], limit: Limit?) -> List<Move> {
+  if limit is some(known) { slow(moves, known) } else { moves.list() }
+}
+
+// Each robot's score and bars are from the trip under its own limit, on one time scale.
+pub fn Limits.outcome(self, setup: Setup, moves: [Move], is_charted: Bool) -> Outcome {
+  (raw_moves, shaped_moves) = (moves_under(moves, @raw), moves_under(moves, @shaped))
+  longest = max(motion.ticks_in(raw_moves), motion.ticks_in(shaped_moves))
+  raw = outcome.of_moves(setup, raw_moves, is_charted, longest)
+  shaped = outcome.of_moves(setup, shaped_moves, is_charted, longest)
+  Outcome {
+    ..raw,
+    ticks: max(raw.ticks, shaped.ticks),
+    shaped: shaped.shaped,
+    shaped_bars: shaped.shaped_bars,
+  }
+}
