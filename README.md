@@ -22,6 +22,22 @@ The last one reports:
 
 The bars are the wave's height over time, and `!` is a spill.
 
+## Why not just drive slower?
+`--limit best` finds the highest speed limit at which each robot loses no soup.
+
+    printf 'east 1 100\nnorth 1 100\n' | tmp/main drive --limit best
+
+    Trip 1: both robots stop 1.00 m east and 1.00 m north
+              travel time       soup lost  slosh left  speed limit
+      raw         11.78 s          0.0 mL    13.84 mm      17 cm/s
+      shaped       3.88 s          0.0 mL     0.00 mm      60 cm/s
+      raw    |▆▅▅▅▄▄▄▄▃▃▃▃▂▂▂▂▂▂▂▂▁▁▁▁▁▁▁▁▁██▇▆▆▆▅▅▄▄▄▄▃▃▃▃▃▃▂▂▂▂▂▂▂▁▁▁▁▂▅▅▄▄▄▄▃▃|
+      shaped |▆▅▅     ██▇     ▄▆▅▃                                               |
+
+Both charts have the same time scale, so they show who arrives first. A robot that loses nothing on
+the trip as given shows `none`, and one that spills at every limit gets 1. Slower isn't always
+safer: on `east 1`, the raw robot spills at 20 and 21 cm/s, but not at 23.
+
 ## Controls
 In `play`, the arrows or `w a s d` steer, space stops, `+` and `-` set the speed, and `q` quits. You
 drive both robots at once: `R` is raw, `S` is shaped, and `@` is both. Stop at the marked table to
@@ -42,6 +58,7 @@ serve it. Try taking a corner at 100 cm/s, where even the shaped robot spills.
 | `--tuning 50..200` | The period that the shaper assumes, as a percentage of the real one |
 | `--print trips\|totals\|ticks` | For `drive` and `tour`. `ticks` is CSV, in mm/s, mm and microliters |
 | `--limit 1..120` | For `drive` and `tour`. Slows any faster move to this many cm/s, and keeps the route |
+| `--limit best` | Gives each robot the highest limit that spills nothing, for each trip. Not with `--print ticks` |
 | `--trips N`, `--seed N` | For `tour` |
 
 ## How it works

@@ -1,4 +1,5 @@
 // Finds the highest speed limit at which each robot loses no soup.
+import ./course
 import ./motion { Move, Position }
 import ./outcome { Outcome }
 import ./slowing { Limit, slow }
@@ -48,8 +49,22 @@ fn moves_under(moves: [Move], limit: Limit?) -> List<Move> {
   if limit is some(known) { slow(moves, known) } else { moves.list() }
 }
 
+// Whether each robot's score is true to the trip under its own limit, and the spot is where the
+// moves lead with none.
+pub spec fn Limits.lead_to(self, made: Outcome, setup: Setup, moves: [Move]) -> Bool {
+  course.leads_to(moves, made.position)
+    and made.raw.is_true_to(moves_under(moves, @raw), :raw, setup.bowl.serving())
+    and made.shaped.is_true_to(
+      moves_under(moves, @shaped),
+      :shaped(setup.impulses()),
+      setup.bowl.serving(),
+    )
+}
+
 // Each robot's score and bars are from the trip under its own limit, on one time scale.
 pub fn Limits.outcome(self, setup: Setup, moves: [Move], is_charted: Bool) -> Outcome {
+  claim @lead_to(result, setup, moves)
+
   (raw_moves, shaped_moves) = (moves_under(moves, @raw), moves_under(moves, @shaped))
   longest = max(motion.ticks_in(raw_moves), motion.ticks_in(shaped_moves))
   raw = outcome.of_moves(setup, raw_moves, is_charted, longest)

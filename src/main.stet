@@ -10,14 +10,14 @@ import ./game { Game }
 import ./intake { BadLine, Intake }
 import ./report
 import ./shift { Detail, Shift }
-import ./slowing { Limit }
+import ./slowing { Policy }
 import ./tour { Tour }
 import ./trip { Setup, Tuning }
 import ./trip_report
 import ./view
 
-// Reports are only written by the function that has a claim about their figures.
-claim never uses trip_report.write except [Shift.write_reports]
+// Reports are only written by the functions that have a claim about their figures.
+claim never uses trip_report.write except [Shift.write_reports, Shift.write_best_reports]
 
 // A robot waiter carries soup with and without input shaping, and compares the spills.
 data Options {
@@ -34,22 +34,27 @@ type Command =
 
 data DriveOptions {
   print: Detail = :trips,  // a report on each trip, just the totals, or every tick as CSV
-  limit: Limit?,           // a speed limit, in cm/s
-}
+  limit: Policy?,          // a speed limit of 1 to 120 cm/s, or best for the highest with no spill
+} where can_print(print, limit), "--limit best can't be used with --print ticks"
 
 data TourOptions {
   trips: Size = 4,         // how many bowls to deliver
   seed: Int = 1,           // picks the tables and the driver's pace
   print: Detail = :trips,  // a report on each trip, just the totals, or every tick as CSV
-  limit: Limit?,           // a speed limit, in cm/s
+  limit: Policy?,          // a speed limit of 1 to 120 cm/s, or best for the highest with no spill
+} where can_print(print, limit), "--limit best can't be used with --print ticks"
+
+// A row of CSV is a tick of one trip, and with their best limits the robots make different ones.
+fn can_print(detail: Detail, limit: Policy?) -> Bool {
+  not (detail is :ticks and limit is some(:best))
 }
 
 Options is cli.Cli {
   bowl as "--bowl", tuning as "--tuning PERCENT", command as "COMMAND"
 }
 
-DriveOptions is cli.Cli { print as "--print" }
-TourOptions is cli.Cli { print as "--print" }
+DriveOptions is cli.Cli { print as "--print", limit as "--limit LIMIT" }
+TourOptions is cli.Cli { print as "--print", limit as "--limit LIMIT" }
 
 type NoScreen { reason: LogLine }
 

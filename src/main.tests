@@ -255,12 +255,158 @@ test "a leg ends with its trip, and a trip that takes no time is still reported"
   })
 }
 
+test "--limit best reports each robot under its own limit" with scenarios {
+  stdout = """
+    The bowl holds 1,017.9 mL, 20 mm below its rim, and sloshes every 0.54 s.
+    The shaper sends 27.4% of a command now, 49.9% after 0.27 s, 22.7% after 0.54 s.
+    Each robot has its own best speed limit for each trip.
+    In the charts, █ is a wave up to the rim, ! a spill and · an empty bowl.
+
+    Trip 1: both robots stop 0.60 m east and 0.00 m north
+              travel time       soup lost  slosh left  speed limit
+      raw          2.61 s          0.0 mL    18.20 mm      23 cm/s
+      shaped       1.54 s          0.0 mL     0.00 mm         none
+      raw    |▆██▄▆▇▇▃▆▆▆▂▅▆▅▂▅▅▄▃▅▅▄▃▄▄▃▃▄▄▂▃▄▄▂▃▃▆▇▆▃▆▆▆▂▆▆▅▃▅▅▄▃▅▅▃▃▄▄▃|
+      shaped |▄▆▅▃▄▅▅▂      ▃▆▆▄▃▅▅▃                                      |
+
+    Trip 2: both robots stop 1.00 m east and 1.00 m north
+              travel time       soup lost  slosh left  speed limit
+      raw         11.78 s          0.0 mL    13.84 mm      17 cm/s
+      shaped       3.88 s          0.0 mL     0.00 mm      60 cm/s
+      raw    |▆▅▅▅▄▄▄▄▃▃▃▃▂▂▂▂▂▂▂▂▁▁▁▁▁▁▁▁▁██▇▆▆▆▅▅▄▄▄▄▃▃▃▃▃▃▂▂▂▂▂▂▂▁▁▁▁▂▅▅▄▄▄▄▃▃|
+      shaped |▆▅▅     ██▇     ▄▆▅▃                                               |
+
+    Trip 3: both robots stop 0.00 m east and 0.08 m south
+              travel time       soup lost  slosh left  speed limit
+      raw          1.00 s          0.0 mL     5.83 mm         none
+      shaped       1.54 s          0.0 mL     0.00 mm         none
+      raw    |▁▂▃▃▂▂▁▁▂▂▂▂▁▁▁▂▂▂▂▁▁▂▂▂▂▂▂▂▂▁▁▂▂▂▂▁▁▁▂▂▂▂▁ ▁▂▂▂▁▁ ▁▁▂▂▁▁▁▁▁▁▁▁ |
+      shaped | ▁▁▁▁   ▁▁▁▁              ▁▁▁▁   ▁▁▁▁                           |
+
+    Trip 4: both robots stop 0.00 m east and 0.00 m north
+              travel time       soup lost  slosh left  speed limit
+      raw          0.00 s          0.0 mL     0.00 mm         none
+      shaped       0.00 s          0.0 mL     0.00 mm         none
+      raw    |                                                                |
+      shaped |                                                                |
+
+    In all: 4 trips
+              travel time       soup lost clean trips
+      raw         15.39 s          0.0 mL           4
+      shaped       6.96 s          0.0 mL           4
+
+    """
+  input = "east 1\nserve\neast 1 100\nnorth 1 100\nserve\nsouth 1 8\nserve\nwait 1\n"
+  expect_output("drive --limit best", input, stdout)
+}
+
+test "--limit best shows the loss of a robot that spills at every limit" with scenarios {
+  stdout = """
+    The cup holds 318.1 mL, 15 mm below its rim, and sloshes every 0.32 s.
+    The shaper sends 27.4% of a command now, 49.9% after 0.16 s, 22.7% after 0.32 s.
+    Each robot has its own best speed limit for each trip.
+    In the charts, █ is a wave up to the rim, ! a spill and · an empty bowl.
+
+    Trip 1: both robots stop 0.00 m east and 0.00 m north
+              travel time       soup lost  slosh left  speed limit
+      raw          6.40 s          0.1 mL    15.60 mm       1 cm/s
+      shaped       6.72 s          0.0 mL     0.00 mm         none
+      raw    | ▁▁▂▂▃▃▃▄▄▄▅▅▅▅▆▆▆▆▆▇▇▆▇▇▇▇▇▇▇▇███▇█████!!█!!!█!!!█!!██▇▇▆▆▅▅▅▄▄▄|
+      shaped |                                                                 |
+
+    In all: 1 trip
+              travel time       soup lost clean trips
+      raw          6.40 s          0.1 mL           0
+      shaped       6.72 s          0.0 mL           1
+
+    """
+  input = "east 0.16 1\nwest 0.16 1\n".repeat(20)
+  expect_output("drive --bowl cup --limit best", input, stdout)
+}
+
+test "--limit best uses the dish and the tuning, and can print just the totals" with scenarios {
+  stdout = """
+    The tureen holds 3,716.6 mL, 30 mm below its rim, and sloshes every 0.61 s.
+    The shaper sends 27.4% of a command now, 49.9% after 0.46 s, 22.7% after 0.92 s.
+    Each robot has its own best speed limit for each trip.
+
+    In all: 2 trips
+              travel time       soup lost clean trips
+      raw         25.33 s          0.0 mL           2
+      shaped      10.73 s          0.0 mL           2
+
+    """
+  input = "southwest 1 110\nsouthwest 0.2 30\neast 1.2 120\nserve\nnorth 2 90\n"
+  expect_output("drive --bowl tureen --tuning 150 --limit best --print totals", input, stdout)
+}
+
+test "--limit best on a tour" with scenarios {
+  stdout = """
+    The bowl holds 1,017.9 mL, 20 mm below its rim, and sloshes every 0.54 s.
+    The shaper sends 27.4% of a command now, 49.9% after 0.27 s, 22.7% after 0.54 s.
+    Each robot has its own best speed limit for each trip.
+    In the charts, █ is a wave up to the rim, ! a spill and · an empty bowl.
+
+    Trip 1, kitchen to table 5: both robots stop 2.70 m east and 1.20 m south
+              travel time       soup lost  slosh left  speed limit
+      raw         23.24 s          0.0 mL    14.03 mm      17 cm/s
+      shaped       7.81 s          0.0 mL     0.00 mm         none
+      raw    |▆▅▄▄▄▃▃▂▂▂▂▁▁▁▁▁▁▁▁                       ▂██▆▆▅▄▄▃▃▃▂▂▂▂▁▁▁▁▁▄▅▄▄▄|
+      shaped |▆▅          ▆▇▄    ▅▅▁                                             |
+
+    Trip 2, table 5 to table 4: both robots stop 2.10 m west and 0.00 m north
+              travel time       soup lost  slosh left  speed limit
+      raw         26.96 s          0.0 mL    14.02 mm      17 cm/s
+      shaped      10.72 s          0.0 mL     0.00 mm         none
+      raw    |▆▅▄▄▃▃▂▂▂▂▁▁▁▁▁▁▅█▆▆▅▄▄▃▃▂▂▂▂▁▁▁▁▁▁▁          ▆▇▆▆▅▄▃▃▃▂▂▂▁▁▁▁▁▁▅▅▄▄|
+      shaped |▃▃      ▆▅        ▅▆▅   ▆▅                                          |
+
+    Trip 3, table 4 to table 6: both robots stop 4.20 m east and 0.00 m north
+              travel time       soup lost  slosh left  speed limit
+      raw         39.60 s          0.0 mL    14.03 mm      17 cm/s
+      shaped      11.49 s          0.0 mL     0.00 mm      65 cm/s
+      raw    |▆▅▄▃▂▂▂▁▁▁▁▅▇▆▅▄▃▃▂▂▁▁▁▁▁                           ▅█▇▅▄▄▃▂▂▂▁▁▃▅▄▃|
+      shaped |▆  ▆▆         ▆█ ▂▆                                                 |
+
+    Trip 4, table 6 to table 1: both robots stop 4.20 m west and 2.40 m north
+              travel time       soup lost  slosh left  speed limit
+      raw         39.09 s          0.0 mL    14.03 mm      17 cm/s
+      shaped      19.50 s          0.0 mL     0.00 mm         none
+      raw    |▆▅▄▃▂▂▂▁▁▁▁██▆▅▄▃▃▂▂▁▁▁▁▁▁                          ▁█▇▆▄▄▃▂▂▂▁▁▁▅▄▄|
+      shaped |▅  ▆▅                      ▃▆  ▅▅                                   |
+
+    In all: 4 trips
+              travel time       soup lost clean trips
+      raw        128.89 s          0.0 mL           4
+      shaped      49.52 s          0.0 mL           4
+
+    """
+  expect_output("tour --limit best", "", stdout)
+}
+
+test "--limit best reports a trip before the input ends" with scenarios {
+  with_tool(() => {
+    process = start_command("drive --limit best")
+    process.type_text("east 1\nserve\n")
+    expect becomes_true(1s, () => process.stdout().contains("18.20 mm      23 cm/s\n"))
+  })
+}
+
+test "--limit best can't print ticks" with scenarios {
+  stderr = "soup: --limit best can't be used with --print ticks (see --help)\n"
+  command = each("drive", "tour")
+  with_tool(() => {
+    expect run_command("{command} --limit best --print ticks", input: "east 1\n")
+      == CommandResult { exit_code: 2, stderr }
+  })
+}
+
 fn titles_in(stdout: Str) -> List<Text> {
   stdout.lines().filter(line => line.starts_with("Trip ")).map(line => Text(line))
 }
 
 test "a tour visits the same tables and spots with any limit" with scenarios {
-  limit = each("1", "33", "120")
+  limit = each("1", "33", "120", "best")
   with_tool(() => {
     (free, limited) = (run_command("tour --seed 5"), run_command("tour --seed 5 --limit {limit}"))
     expect titles_in(limited.stdout) == titles_in(free.stdout) and titles_in(free.stdout).size == 4

@@ -2,7 +2,7 @@
 import ./motion { ticks_per_second }
 import ./outcome { Outcome, Score }
 import ./shaper
-import ./slowing { Limit }
+import ./slowing { Policy }
 import ./trip { Setup }
 
 pub fn seconds(ticks: Int) -> Text { "{(F64(ticks) / F64(ticks_per_second)).to_fixed(2)} s" }
@@ -26,7 +26,12 @@ pub fn describe_setup(setup: Setup) -> Text {
     + "{percent(impulses.last)} after {seconds(impulses.span())}.\n"
 }
 
-pub fn describe_limit(limit: Limit) -> Text { "The speed limit is {limit} cm/s.\n" }
+pub fn describe_limit(policy: Policy) -> Text {
+  match policy {
+    :fixed(limit) => "The speed limit is {limit} cm/s.\n"
+    :best => "Each robot has its own best speed limit for each trip.\n"
+  }
+}
 
 pub fn row(name: Str, time: Str, lost: Str, last: Str) -> Text {
   "  {name.pad_end(6)} {time.pad_start(12)} {lost.pad_start(15)} {last.pad_start(11)}\n"
@@ -67,8 +72,10 @@ pub fn Totals.add_all(edit self, more: Totals) {
   @shaped.add_all(more.shaped)
 }
 
-pub fn Totals.describe(self) -> Text {
-  "\nIn all: {@trips.with_noun("trip")}, {@ticks.with_noun("tick")}\n"
+// Robots with their own limits don't share a count of ticks.
+pub fn Totals.describe(self, has_ticks: Bool = true) -> Text {
+  ticks = if has_ticks { ", {@ticks.with_noun("tick")}" } else { "" }
+  "\nIn all: {@trips.with_noun("trip")}{ticks}\n"
     + row("", "travel time", "soup lost", "clean trips")
     + @raw.row("raw")
     + @shaped.row("shaped")

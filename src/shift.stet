@@ -2,12 +2,13 @@
 import cores
 import io
 import ./batch { Batch }
+import ./best { Limits }
 import ./chart
 import ./fleet
 import ./motion { Position }
 import ./page { Page }
 import ./report { Totals }
-import ./slowing { Limit }
+import ./slowing { Policy }
 import ./tick_rows { TickRows }
 import ./trip { Setup, Trip }
 import ./trip_report
@@ -38,7 +39,7 @@ pub fn Detail.is_full(self, batch: Batch) -> Bool {
     or (self is :ticks and rows_in(batch) >= batch_rows)
 }
 
-pub data Shift { setup: Setup, detail: Detail, limit: Limit? = none }
+pub data Shift { setup: Setup, detail: Detail, limit: Policy? = none }
 
 // The CSV has no totals, so its work leaves them empty.
 type Work = done(Page, Totals) | too_long_to_hold(Batch)
@@ -98,11 +99,11 @@ pub inline fn Shift.run<S: Owned, E: Copy>(
     }
   }
 
-  if @detail is not :ticks { print(totals.describe()) }
+  if @detail is not :ticks { print(totals.describe(has_ticks: @limit is not some(:best))) }
 }
 
 fn Shift.work_on(self, take given: Batch) -> Work {
-  batch = if @limit is some(limit) { given.slowed(limit) } else { take given }
+  batch = if @limit is some(:fixed(limit)) { given.slowed(limit) } else { take given }
   if @detail is :ticks and rows_in(batch) > max_held_rows { return :too_long_to_hold(batch) }
   var page = Pages.lend()
   if @detail is not :totals and @detail.is_full(batch) { page.reserve(page_room) }
@@ -111,7 +112,12 @@ fn Shift.work_on(self, take given: Batch) -> Work {
     return :done(page, Totals {})
   }
 
-  totals = @write_reports(batch, edit page)
+  totals = if @limit is some(:best) {
+    @write_best_reports(batch, edit page)
+  } else {
+    @write_reports(batch, edit page)
+  }
+
   :done(page, totals)
 }
 
@@ -133,7 +139,7 @@ fn Shift.deliver(self, take work: Work) -> Totals {
 
 fn Shift.write_reports(self, batch: Batch, edit page: Page) -> Totals {
   // Each report is true to the trip whose number it has.
-  claim before trip_report.write(_, number, _, made) {
+  claim before trip_report.write(_, number, _, made, _) {
     0 < number - batch.earlier <= batch.trips()
       and made.is_true_to(
         batch.moves_of(number - batch.earlier - 1),
@@ -147,6 +153,28 @@ fn Shift.write_reports(self, batch: Batch, edit page: Page) -> Totals {
     totals.add(made)
     if @detail is :trips {
       trip_report.write(edit page, batch.earlier + index + 1, batch.route_of(index), made)
+    }
+  }
+
+  totals
+}
+
+fn Shift.write_best_reports(self, batch: Batch, edit page: Page) -> Totals {
+  // Each report is true to the trip whose number it has, under the limits that it shows.
+  claim before trip_report.write(_, number, _, made, shown) {
+    0 < number - batch.earlier <= batch.trips()
+      and shown is some(limits)
+      and limits.lead_to(made, @setup, batch.moves_of(number - batch.earlier - 1))
+  }
+
+  var totals = Totals {}
+  for index in 0..batch.trips() {
+    moves = batch.moves_of(index)
+    limits = Limits(@setup, moves)
+    made = limits.outcome(@setup, moves, is_charted: @detail is :trips)
+    totals.add(made)
+    if @detail is :trips {
+      trip_report.write(edit page, batch.earlier + index + 1, batch.route_of(index), made, limits)
     }
   }
 

@@ -11,6 +11,6 @@ test "a long trip's rows aren't held in memory" with Pages = SparePages {} {
 
 test "nor are those of a short trip that a limit makes long" with Pages = SparePages {} {
   batch = batch_of([[Move { command: motion.Command { east: 600 }, ticks: 1000 }]])
-  work = Shift { setup: Setup {}, detail: :ticks, limit: 1 }.work_on(batch)
+  work = Shift { setup: Setup {}, detail: :ticks, limit: :fixed(1) }.work_on(batch)
   expect work is :too_long_to_hold(_)
 }

@@ -6,6 +6,26 @@ pub const highest = motion.top_speed / 10
 // In cm/s.
 pub type Limit = Int where 1 <= it <= highest
 
+// One limit for everything, or the best one for each robot on each trip.
+pub type Policy = fixed(Limit) | best
+
+pub Policy is Shown {
+  fn text(self) -> Text {
+    match self {
+      :fixed(limit) => "{limit}"
+      :best => "best"
+    }
+  }
+}
+
+pub Policy is FromText {
+  misfit = "must be 1 to 120, or best"
+
+  fn read(text: Str) -> Policy? {
+    if text == "best" { :best } else { :fixed(try Limit.of(try text.to_int())) }
+  }
+}
+
 type Sign = Int where -1 <= it <= 1
 
 // A heading, as the way that it goes along each axis. A wait goes along neither.

@@ -1,22 +1,32 @@
 // Writes the report on one trip. Its columns line up with those of the totals.
+import ./best { Limits }
 import ./chart { Bars }
 import ./digits { Piece, digit_count, fixed_units, put_piece }
 import ./motion { Position, millimeter, ticks_per_second }
 import ./outcome { Outcome, Score }
 import ./page { Page }
 import ./report
+import ./slowing { Limit }
 import ./tour { Route }
 
 // This is more than any report takes, with what's scribbled after it.
 const max_report_size = 1024
 
-const headings: Piece<64> = Piece("\n" + report.row("", "travel time", "soup lost", "slosh left"))
+const headings: Piece<64> =
+  Piece("\n" + report.row("", "travel time", "soup lost", "slosh left").trim_end())
 
 // Ticks are written as hundredths of a second.
 claim ticks_per_second == 100
 
 // The trip has to have started at the origin. `route` says where it went, if that's known.
-pub fn write(edit page: Page, number: Size, route: Route?, outcome: Outcome) {
+// `limits` adds a last column.
+pub fn write(
+  edit page: Page,
+  number: Size,
+  route: Route?,
+  outcome: Outcome,
+  limits: Limits? = none,
+) {
   page.make_room(max_report_size)
   page.put("\nTrip ")
   page.put_number(number)
@@ -24,10 +34,13 @@ pub fn write(edit page: Page, number: Size, route: Route?, outcome: Outcome) {
   page.put(": both robots stop ")
   put_displacement(edit page, outcome.position)
   page.put_piece(headings)
-  page.put("  raw    ")
+  if limits is not none { put_last_column(edit page, "speed limit") }
+  page.put("\n  raw    ")
   put_score(edit page, outcome.raw)
+  if limits is some(own) { put_limit(edit page, own.raw) }
   page.put("\n  shaped ")
   put_score(edit page, outcome.shaped)
+  if limits is some(own) { put_limit(edit page, own.shaped) }
   page.put("\n  raw    |")
   put_bars(edit page, outcome.raw_bars)
   page.put("|\n  shaped |")
@@ -80,6 +93,12 @@ inline fn put_score(edit page: Page, score: Score) {
     page.put("    no soup")
   }
 }
+
+fn put_limit(edit page: Page, limit: Limit?) {
+  put_last_column(edit page, if limit is some(known) { "{known} cm/s" } else { "none" })
+}
+
+fn put_last_column(edit page: Page, text: Str) { page.put(" {text.pad_start(12)}") }
 
 inline fn put_column(edit page: Page, hundredths: Size, width: Int) {
   page.put_spaces(width - 3 - digit_count(hundredths / 100))
