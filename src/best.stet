@@ -33,9 +33,13 @@ fn spills(setup: Setup, moves: [Move], side: Side) -> Bool {
 fn limit_for(setup: Setup, moves: [Move], side: Side) -> Limit? {
   if not spills(setup, moves, side) { return none }
 
-  // Slower isn't always safer, so no limit says anything about the next one.
+  // Slower isn't always safer, so no limit says anything about the next one. But those that are
+  // above the fastest move all give the same trip.
+  var tried = moves.list()
   for limit in reverse 2..slowing.highest + 1 {
-    if not spills(setup, slow(moves, limit), side) { return limit }
+    slowed = slow(moves, limit)
+    if slowed != tried and not spills(setup, slowed, side) { return limit }
+    tried = slowed
   }
 
   1
