@@ -55,8 +55,20 @@ pub fn Batch.end_trip(edit self, route: Route? = none) {
 
 // The same finished trips, under a speed limit. One that takes no time is left with no moves.
 pub fn Batch.slowed(self, limit: Limit) -> Batch {
+  claim result.earlier == @earlier and result.trips() == @trips()
+  claim every trip in 0..@trips() {
+    result.moves_of(trip) == slowing.slow(@moves_of(trip), limit)
+      and result.route_of(trip) == @route_of(trip)
+  }
+
   var slowed = Batch { earlier: @earlier, routes: @routes }
   for trip in 0..@trips() {
+    invariant slowed.earlier == @earlier and slowed.routes == @routes
+    invariant slowed.ends.size == trip and slowed.start_of(trip) == slowed.moves.size
+    invariant every done in 0..trip {
+      slowed.moves_of(done) == slowing.slow(@moves_of(done), limit)
+    }
+
     slowed.moves.extend(slowing.slow(@moves_of(trip), limit))
     slowed.ends.push(slowed.moves.size)
   }

@@ -31,12 +31,23 @@ fn spills(setup: Setup, moves: [Move], side: Side) -> Bool {
 }
 
 fn limit_for(setup: Setup, moves: [Move], side: Side) -> Limit? {
+  claim (result is none) == not spills(setup, moves, side)
+
+  // Every higher limit spills, and this one doesn't, unless it's the lowest of all.
+  claim if result is some(found) {
+    (found == 1 or not spills(setup, slow(moves, found), side))
+      and every higher in found + 1..=120 { spills(setup, slow(moves, higher), side) }
+  }
+
   if not spills(setup, moves, side) { return none }
 
   // Slower isn't always safer, so no limit says anything about the next one. But those that are
   // above the fastest move all give the same trip.
   var tried = moves.list()
   for limit in reverse 2..slowing.highest + 1 {
+    invariant spills(setup, tried, side)
+    invariant every higher in limit..=120 { spills(setup, slow(moves, higher), side) }
+
     slowed = slow(moves, limit)
     if slowed != tried and not spills(setup, slowed, side) { return limit }
     tried = slowed

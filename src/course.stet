@@ -187,7 +187,7 @@ proof fn only_waits_from(moves: [Move], count: Int, tick: Int) {
   }
 }
 
-proof fn was_commanded(moves: [Move], tick: Int) {
+pub proof fn was_commanded(moves: [Move], tick: Int) {
   claim command_at(moves, tick) == Command {}
     or any move in moves { move.command == command_at(moves, tick) }
 

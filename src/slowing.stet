@@ -1,5 +1,9 @@
 // Slows a trip's moves to a speed limit, and keeps their route.
-import ./motion { Command, Heading, Move, Speed }
+part slowing_spec
+
+import ./course { Steering, destination, duration }
+import ./motion { Command, Heading, Move, Speed, fine }
+import ./shaper { Axis, along, speed_squared }
 
 pub const highest = motion.top_speed / 10
 
@@ -59,12 +63,28 @@ type Leg {
 
 // Adds a move that's faster than `top_pace`.
 fn Leg.stretch(edit self, edit slowed: List<Move>, pace: Speed, ticks: u32, top_pace: Speed) {
+  proved require top_pace > 0
+  claim @bearing == old @bearing and @left_over < top_pace
+  claim @reach(slowed, :east)
+    == (old self).reach(old slowed, :east) + fine * ticks * @bearing.at(pace).east
+  claim @reach(slowed, :north)
+    == (old self).reach(old slowed, :north) + fine * ticks * @bearing.at(pace).north
+  claim every move in slowed {
+    move.command == @bearing.at(top_pace) or (old slowed).has(move)
+  }
+
   distance = @left_over + pace * ticks
   hold(edit slowed, @bearing.at(top_pace), distance / top_pace)
   @left_over = distance % top_pace
 }
 
 fn Leg.end(self, edit slowed: List<Move>) {
+  claim destination(slowed, :east) == @reach(old slowed, :east)
+  claim destination(slowed, :north) == @reach(old slowed, :north)
+  claim every move in slowed {
+    move.command == @bearing.at(@left_over) or (old slowed).has(move)
+  }
+
   if @left_over > 0 {
     slowed.push(Move { command: @bearing.at(@left_over), ticks: 1 })
   }
@@ -72,8 +92,20 @@ fn Leg.end(self, edit slowed: List<Move>) {
 
 // A Move lasts up to 16 months, and a longer time takes several.
 fn hold(edit slowed: List<Move>, command: Command, ticks: Size) {
+  claim destination(slowed, :east) == destination(old slowed, :east) + fine * ticks * command.east
+  claim destination(slowed, :north)
+    == destination(old slowed, :north) + fine * ticks * command.north
+  claim every move in slowed { move.command == command or (old slowed).has(move) }
+
   var left = ticks
   while left > 0 {
+    invariant 0 <= left <= ticks
+    invariant destination(slowed, :east)
+      == destination(old slowed, :east) + fine * (ticks - left) * command.east
+    invariant destination(slowed, :north)
+      == destination(old slowed, :north) + fine * (ticks - left) * command.north
+    invariant every move in slowed { move.command == command or (old slowed).has(move) }
+
     piece = min(left, Int(u32.max_value()))
     slowed.push(Move { command, ticks: u32(piece) })
     left -= piece
@@ -82,8 +114,20 @@ fn hold(edit slowed: List<Move>, command: Command, ticks: Size) {
 
 // Moves that take no time are left out.
 pub fn slow(moves: [Move], limit: Limit) -> List<Move> {
+  // The slowed moves lead to the same spot.
+  claim destination(result, :east) == destination(moves, :east)
+  claim destination(result, :north) == destination(moves, :north)
+
+  // None is faster than the limit, or than the fastest of the given ones that takes any time.
+  claim every made in result { squared(made.command) <= allowed(moves, limit) }
+
   var slowed = List<Move>(), leg = Leg {}
-  for move in moves {
+  for index, move in moves {
+    invariant leg.reach(slowed, :east) == destination(moves[..index], :east)
+    invariant leg.reach(slowed, :north) == destination(moves[..index], :north)
+    invariant every made in slowed { squared(made.command) <= allowed(moves, limit) }
+    invariant squared(leg.bearing.at(leg.left_over)) <= allowed(moves, limit)
+
     if move.ticks == 0 { continue }
     (bearing, pace) = bearing_and_pace(move.command)
     if bearing != leg.bearing {
@@ -92,10 +136,12 @@ pub fn slow(moves: [Move], limit: Limit) -> List<Move> {
     }
 
     top_pace = bearing.top_pace(limit)
+    proof is_allowed(moves, limit, index, bearing, pace, min(pace, top_pace))
     if pace <= top_pace {
       slowed.push(move)
     } else {
       leg.stretch(edit slowed, pace, move.ticks, top_pace)
+      proof is_allowed(moves, limit, index, bearing, pace, leg.left_over)
     }
   }
 
