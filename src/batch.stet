@@ -1,4 +1,5 @@
 // Some consecutive trips, with their moves in one list. It's the work that a core is given.
+import ./course { destination }
 import ./motion { Move }
 import ./slowing { Limit }
 import ./tour { Route }
@@ -61,12 +62,23 @@ pub fn Batch.slowed(self, limit: Limit) -> Batch {
       and result.route_of(trip) == @route_of(trip)
   }
 
+  // So each leads to the same spot.
+  claim every trip in 0..@trips() {
+    destination(result.moves_of(trip), :east) == destination(@moves_of(trip), :east)
+      and destination(result.moves_of(trip), :north) == destination(@moves_of(trip), :north)
+  }
+
   var slowed = Batch { earlier: @earlier, routes: @routes }
   for trip in 0..@trips() {
     invariant slowed.earlier == @earlier and slowed.routes == @routes
     invariant slowed.ends.size == trip and slowed.start_of(trip) == slowed.moves.size
     invariant every done in 0..trip {
       slowed.moves_of(done) == slowing.slow(@moves_of(done), limit)
+    }
+
+    invariant every done in 0..trip {
+      destination(slowed.moves_of(done), :east) == destination(@moves_of(done), :east)
+        and destination(slowed.moves_of(done), :north) == destination(@moves_of(done), :north)
     }
 
     slowed.moves.extend(slowing.slow(@moves_of(trip), limit))

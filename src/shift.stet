@@ -4,6 +4,7 @@ import io
 import ./batch { Batch }
 import ./best { Limits }
 import ./chart
+import ./course
 import ./fleet
 import ./motion { Position }
 import ./page { Page }
@@ -103,6 +104,12 @@ pub inline fn Shift.run<S: Owned, E: Copy>(
 }
 
 fn Shift.work_on(self, take given: Batch) -> Work {
+  // Under any limit, the reported spot is where the moves lead with none.
+  claim before trip_report.write(_, number, _, made, _) {
+    0 < number - (old given).earlier <= (old given).trips()
+      and course.leads_to((old given).moves_of(number - (old given).earlier - 1), made.position)
+  }
+
   batch = if @limit is some(:fixed(limit)) { given.slowed(limit) } else { take given }
   if @detail is :ticks and rows_in(batch) > max_held_rows { return :too_long_to_hold(batch) }
   var page = Pages.lend()
@@ -148,6 +155,12 @@ fn Shift.write_reports(self, batch: Batch, edit page: Page) -> Totals {
       )
   }
 
+  // That includes its spot, which `work_on`'s proof needs to have stated by itself.
+  claim before trip_report.write(_, number, _, made, _) {
+    0 < number - batch.earlier <= batch.trips()
+      and course.leads_to(batch.moves_of(number - batch.earlier - 1), made.position)
+  }
+
   var totals = Totals {}
   for index, made in fleet.outcomes(@setup, batch, is_charted: @detail is :trips) {
     totals.add(made)
@@ -165,6 +178,12 @@ fn Shift.write_best_reports(self, batch: Batch, edit page: Page) -> Totals {
     0 < number - batch.earlier <= batch.trips()
       and shown is some(limits)
       and limits.lead_to(made, @setup, batch.moves_of(number - batch.earlier - 1))
+  }
+
+  // That includes its spot, which `work_on`'s proof needs to have stated by itself.
+  claim before trip_report.write(_, number, _, made, _) {
+    0 < number - batch.earlier <= batch.trips()
+      and course.leads_to(batch.moves_of(number - batch.earlier - 1), made.position)
   }
 
   var totals = Totals {}
