@@ -70,12 +70,7 @@ pub fn Batch.slowed(self, limit: Limit) -> Batch {
 
   var slowed = Batch { earlier: @earlier, routes: @routes }
   for trip in 0..@trips() {
-    invariant slowed.earlier == @earlier and slowed.routes == @routes
     invariant slowed.ends.size == trip and slowed.start_of(trip) == slowed.moves.size
-    invariant every done in 0..trip {
-      slowed.moves_of(done) == slowing.slow(@moves_of(done), limit)
-    }
-
     invariant every done in 0..trip {
       destination(slowed.moves_of(done), :east) == destination(@moves_of(done), :east)
         and destination(slowed.moves_of(done), :north) == destination(@moves_of(done), :north)

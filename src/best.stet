@@ -46,6 +46,8 @@ fn limit_for(setup: Setup, moves: [Move], side: Side) -> Limit? {
   var tried = moves.list()
   for limit in reverse 2..slowing.highest + 1 {
     invariant spills(setup, tried, side)
+
+    // Every limit that has been passed over spills.
     invariant every higher in limit..=120 { spills(setup, slow(moves, higher), side) }
 
     slowed = slow(moves, limit)

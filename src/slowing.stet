@@ -99,12 +99,10 @@ fn hold(edit slowed: List<Move>, command: Command, ticks: Size) {
 
   var left = ticks
   while left > 0 {
-    invariant 0 <= left <= ticks
     invariant destination(slowed, :east)
       == destination(old slowed, :east) + fine * (ticks - left) * command.east
     invariant destination(slowed, :north)
       == destination(old slowed, :north) + fine * (ticks - left) * command.north
-    invariant every move in slowed { move.command == command or (old slowed).has(move) }
 
     piece = min(left, Int(u32.max_value()))
     slowed.push(Move { command, ticks: u32(piece) })

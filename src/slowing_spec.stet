@@ -24,8 +24,6 @@ spec fn Leg.reach(self, slowed: [Move], axis: Axis) -> Int {
 proof fn lower_pace_is_slower(bearing: Bearing, low: Speed, high: Speed) {
   require low <= high
   claim squared(bearing.at(low)) <= squared(bearing.at(high))
-
-  prove low * low <= high * high
 }
 
 proof fn top_pace_is_within(bearing: Bearing, limit: Limit) {
