@@ -68,8 +68,8 @@ takes three multiplications for each axis, and one ring buffer of 512 bytes. The
 water does over a weir. A spill lowers the soup and leaves the wave alone, so large losses are rough.
 
 That plain code, a tick at a time (src/trip.stet), defines every answer. It runs `play`, the CSV,
-and any trip that has too few others of its length beside it. The rest of `drive` and `tour` goes
-faster, and prints the same:
+`--limit best` and any trip that has too few others of its length beside it. The rest of `drive` and
+`tour` goes faster, and prints the same:
 - Trips are cut into batches, which run on all cores and are printed in order (src/shift.stet).
 - A *convoy* runs 32 trips side by side in vector lanes (src/convoy.stet). It convolves the
   joystick's changes with the same impulses, and keeps only the latest of them, in arrays.
@@ -77,6 +77,9 @@ faster, and prints the same:
   bar or a printed digit is within that bound of changing, the trip is made again by the plain
   code. That's about one trip in a thousand on a tour, and one in a hundred in a rough log.
 - Lines such as `east 0.25 40` are parsed 64 at a time (src/usual.stet).
+
+A limit rewrites a trip's moves before either robot gets them (src/slowing.stet). `best` tries each
+limit from 120 down, and gives one up at its first drop (src/best.stet).
 
 ## Speed
 These are for four cores with AVX-512, with the output thrown away. They took up to twice as
@@ -90,7 +93,10 @@ long when the machine was busy. Writing the CSV's 500 MB to a file doubles its t
 | `drive`, with 5 million lines in 20,000 trips | 0.06 s | 9 MB |
 
 One long trip uses one core, at about 15 ns a tick. `STET_CORES=1` keeps any run to one core.
-`drive` holds a trip's moves until it ends, at 8 bytes each.
+`drive` holds a trip's moves until it ends, at 8 bytes each, and a limit makes slowed copies of them.
+
+`tour --trips 1000 --limit best` takes about 0.3 s. A trip that's calm for a long time before it
+spills is much slower, since that part is run again for each limit below its fastest move.
 
 ## What's proved
 src/course.stet says what a trip's moves call for at each tick: the raw robot's velocity is the
@@ -103,7 +109,8 @@ they don't rule out a panic.
 - So both robots come to rest at exactly the spot where the moves lead.
 - The shaped robot is never faster than the fastest move.
 
-**Every trip that `drive` or `tour` reports,** whether or not a convoy made it
+**Every trip that `drive` or `tour` reports,** whether or not a convoy made it. Under a limit, a
+robot's course is that of its slowed moves.
 - Each travel time is when that robot last stops on its course, and by then it has driven exactly
   to the reported spot.
 - No more soup is lost than was served. In a convoy that's checked on every trip, with a panic if
@@ -111,6 +118,18 @@ they don't rule out a panic.
 
 This holds of the figures that are passed to the report's writer, under that trip's number. Laying
 them out, and adding up the totals, are only tested.
+
+**Speed limits**
+- Under any limit, `best` included, the reported spot is exactly where the moves lead with none.
+- On the course of the slowed moves, neither robot is ever faster than the limit, or than the
+  fastest given move that takes any time.
+- With `best`, each robot's travel time is that of its course under the limit that's shown for it.
+- The search gives no limit just when a trial of the given trip finds no spill. Otherwise the trial
+  finds one at every limit above its answer, and none at the answer, unless that's 1.
+
+That a trial finds a spill just when the report would show a loss is only tested. So is that
+`--limit N` slows the reports and the CSV to that N, and gives the same figures as a `best` of N.
+So are the slowed moves' exact ticks, against a model, and that splitting a move changes none.
 
 **A convoy** keeps no velocities or positions, so its claims are about what its soups feel.
 - In every lane and tick, the jolt that's handed to a soup is the change in its own robot's velocity
@@ -154,6 +173,8 @@ to 1. Those two are checked as it's set up, and the tests try every bowl's scale
   bound, at every tick.
 - A script checks long runs against what the program printed before it was tuned, on one core and
   on all of them.
+- A script checks the best limits of 2,000 toured trips against runs at all 120 fixed ones.
+- With `best`, each chart is from its own robot's trip, and both have the longer one's time scale.
 - The impulses suit the bowl: a tuned shaper leaves under 1% of the slosh.
 - The wave follows the oscillator's equation, and nothing more could spill once a trip is over.
 - The shaped robot hits no table or wall in `play`, and neither robot does in `tour`.
