@@ -24,8 +24,8 @@ None.
 - A robot takes up a new velocity at once, with no limit on its acceleration.
 - Each trip starts with full, still bowls. Soup that spills after the stop counts toward the trip.
 - A spill lowers the soup, and changes neither the wave nor its period.
-- Travel time runs from the start of a trip to that robot's last stop, so a wait before a move counts
-  and one at the end doesn't. "Slosh left" is the size of the wave at that stop.
+- Travel time runs from the start of a trip to that robot's last stop, so a wait before a move
+  counts and one at the end doesn't. "Slosh left" is the size of the wave at that stop.
 - An empty bowl shows "no soup" and no waves. The CSV still gives its oscillator's height.
 - Soup lost is rounded up to 0.1 mL, so a spill never shows as none. A distance that's exactly
   between two centimeters may show as either.
@@ -36,10 +36,10 @@ None.
 - A typed trip can last up to about 37 years, which is what the exact odometer holds at top speed.
   A speed limit may stretch it past that. A line has no longest size.
 - `tour` drives each leg at 25 to 90 cm/s, and waits up to half a second at each corner.
-- `--limit N` slows each *leg*, which is an unbroken run of ticks in one heading within a trip. Lines
-  that take no time don't break it. Waits, and moves at or under the limit, stay as they are. A
-  faster move becomes as many whole ticks at the limit as its distance allows, and what's left over
-  joins the leg's next faster move, or else makes one last, slower tick at the leg's end.
+- `--limit N` slows each *leg*, which is an unbroken run of ticks in one heading within a trip.
+  Lines that take no time don't break it. Waits, and moves at or under the limit, stay as they are.
+  A faster move becomes as many whole ticks at the limit as its distance allows, and what's left
+  over joins the leg's next faster move, or else makes one last, slower tick at the leg's end.
 - That's counted in whole mm/s along each axis. On a diagonal, the limit is what a move typed at
   N cm/s would command. A tour visits the same tables with any limit.
 - With `--limit best`, a robot that loses no soup on the trip as given has no limit, and one that
@@ -49,6 +49,7 @@ None.
   table is served once both robots have stopped within 45 cm of it and no more can spill. Both
   distances are along each axis, so they're 42 and 64 cm on the diagonal from a table's corner.
   An empty bowl still serves a table.
-- `play` pauses while the terminal is too small. Quitting prints the totals, with the trip under way.
+- `play` pauses while the terminal is too small. Quitting prints the totals, with the trip under
+  way.
 - The exit code is 1 for a bad line, and 2 for a bad option, input that can't be read, output that
   can't be written or no terminal. A closed output pipe ends it quietly, with 141.

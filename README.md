@@ -65,7 +65,8 @@ serve it. Try taking a corner at 100 cm/s, where even the shaped robot spills.
 The shaper (src/shaper.stet) is a ZVD shaper in integers, so nothing is rounded as it runs. A tick
 takes three multiplications for each axis, and one ring buffer of 512 bytes. The soup
 (src/bowl.stet) is the slowest wave of a round bowl, with 3% damping, and pours over the rim as
-water does over a weir. A spill lowers the soup and leaves the wave alone, so large losses are rough.
+water does over a weir. A spill lowers the soup and leaves the wave alone, so large losses are
+rough.
 
 That plain code, a tick at a time (src/trip.stet), defines every answer. It runs `play`, the CSV,
 `--limit best` and any trip that has too few others of its length beside it. The rest of `drive` and
@@ -93,7 +94,8 @@ long when the machine was busy. Writing the CSV's 500 MB to a file doubles its t
 | `drive`, with 5 million lines in 20,000 trips | 0.06 s | 9 MB |
 
 One long trip uses one core, at about 15 ns a tick. `STET_CORES=1` keeps any run to one core.
-`drive` holds a trip's moves until it ends, at 8 bytes each, and a limit makes slowed copies of them.
+`drive` holds a trip's moves until it ends, at 8 bytes each, and a limit makes slowed copies of
+them.
 
 `tour --trips 1000 --limit best` takes about 0.3 s. A trip that's calm for a long time before it
 spills is much slower, since that part is run again for each limit below its fastest move.
@@ -123,7 +125,8 @@ them out, and adding up the totals, are only tested.
 - Under any limit, `best` included, the reported spot is exactly where the moves lead with none.
 - On the course of the slowed moves, neither robot is ever faster than the limit, or than the
   fastest given move that takes any time.
-- With `best`, each robot's travel time is that of its course under the limit that's shown for it.
+- With `best`, each robot's travel time is that of its course under the limit that's passed to the
+  report's writer for it.
 - The search gives no limit just when a trial of the given trip finds no spill. Otherwise the trial
   finds one at every limit above its answer, and none at the answer, unless that's 1.
 
