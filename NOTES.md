@@ -1,13 +1,16 @@
 # Notes
 
 ## Open questions
-None.
+- Should `--debounce` judge each line by itself? That would break rule 10, and would wipe out a log
+  that has a line for each tick. So here lines in a row with the same heading and speed are one
+  move. It follows that a short line that matches its neighbor is part of that move, and no twitch
+  of its own.
 
 ## Rules that must always hold
 1. The shaped robot and the raw one come to rest at exactly the same spot.
 2. Shaping never drives faster than the fastest speed that I commanded.
 3. The shaper's output, tick by tick, is the plain convolution of my commands with its impulses,
-   whose weights sum to one. Under a speed limit, those are the slowed commands.
+   whose weights sum to one. Those are the commands as `--debounce` and a speed limit leave them.
 4. With the shaper tuned to the bowl, almost no slosh is left when a move ends: under 1% of the wave
    that the same change of speed raises without it.
 5. Soup spills whenever it tops the rim and never otherwise, and no more is lost than was served.
@@ -19,6 +22,8 @@ None.
 9. A best limit is the highest that spills nothing, if any does, and `--limit N` with that number
    gives that robot the same time, loss and slosh.
 10. Splitting a move over several lines changes no answer.
+11. With `--debounce`, a twitch's heading and speed never affect either robot.
+12. A trip with no twitch gets the same answer with `--debounce` as without.
 
 ## Other rules
 - A robot takes up a new velocity at once, with no limit on its acceleration.
@@ -45,6 +50,13 @@ None.
 - With `--limit best`, a robot that loses no soup on the trip as given has no limit, and one that
   spills at every limit gets 1. Both charts take the time scale of the robot whose moves last
   longer, waits included. The totals give no count of ticks, and `--print ticks` is a bad option.
+- For `--debounce`, a move or a wait is an unbroken run of ticks with one heading and speed within a
+  trip. Lines that take no time don't break it, and don't keep a wait from ending its trip.
+- Twitches are found in the trip as typed, in one pass, so a twitch's time never counts toward the
+  moves around it. A speed limit then slows the cleaned trip, and `best` judges that trip. A limit
+  neither makes a twitch nor saves one.
+- Except in CSV, `Twitches under 0.05 s are ignored.`, always with two decimals, follows the
+  shaper's line and any line about the speed limit.
 - In `play`, a bumper releases the joystick when the raw robot comes within 30 cm of anything. A
   table is served once both robots have stopped within 45 cm of it and no more can spill. Both
   distances are along each axis, so they're 42 and 64 cm on the diagonal from a table's corner.
