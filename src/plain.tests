@@ -14,6 +14,10 @@ pub fn moves_of(short: [ShortMove]) -> List<Move> {
   short.first_items(20).map(move => Move { command: move.command, ticks: move.ticks })
 }
 
+pub fn ticks_of(moves: [Move]) -> List<Command> {
+  moves.flat_map(held => List.filled(held.ticks, held.command))
+}
+
 // A line that could be typed. With no heading it's a wait, and its speed is in cm/s.
 pub data Typed { heading: Heading?, speed: Limit, ticks: Int where 0 <= it <= 60 }
 
@@ -47,6 +51,18 @@ pub fn slowed_ticks(lines: [Typed], limit: Limit) -> List<Command> {
   }
 
   slowed
+}
+
+// The ticket's rule for twitches, on each tick's command.
+pub fn cleaned_ticks(commands: [Command], threshold: Int) -> List<Command> {
+  var cleaned = List<Command>()
+  for run in commands.chunks_by(command => command) {
+    is_last_wait = run[0] == motion.stop and cleaned.size + run.size == commands.size
+    is_twitch = run.size < threshold and not is_last_wait
+    cleaned.grow_by(run.size, if is_twitch { cleaned.last() else motion.stop } else { run[0] })
+  }
+
+  cleaned
 }
 
 pub fn batch_of(trips: [List<Move>]) -> Batch {

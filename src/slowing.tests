@@ -1,11 +1,7 @@
-import ./plain { Typed }
+import ./plain { Typed, ticks_of }
 
 fn move(east: motion.CommandPart, north: motion.CommandPart, ticks: u32) -> Move {
   Move { command: Command { east, north }, ticks }
-}
-
-fn ticks_of(moves: [Move]) -> List<Command> {
-  moves.flat_map(held => List.filled(held.ticks, held.command))
 }
 
 test "waits, and moves at or under the limit, stay as they are" {
