@@ -59,7 +59,19 @@ serve it. Try taking a corner at 100 cm/s, where even the shaped robot spills.
 | `--print trips\|totals\|ticks` | For `drive` and `tour`. `ticks` is CSV, in mm/s, mm and microliters |
 | `--limit 1..120` | For `drive` and `tour`. Slows any faster move to this many cm/s, and keeps the route |
 | `--limit best` | Gives each robot the highest limit that spills nothing, for each trip. Not with `--print ticks` |
+| `--debounce 0.01..1` | For `drive`. Ignores any move or wait that lasts less than this many seconds |
 | `--trips N`, `--seed N` | For `tour` |
+
+## A twitchy joystick
+A worn joystick bounces for a tick or two. This log loses the raw robot 158.6 mL as it is, and none
+with `--debounce`:
+
+    printf 'east 2 15\nwest 0.03 120\neast 2 15\n' | tmp/main drive --debounce 0.05
+
+A move or a wait that lasts less than that many seconds is a *twitch*. It still takes its time, but
+both robots keep getting the last move or wait that wasn't one, or stand still if the trip has had
+none. A wait that ends a trip is never a twitch. Lines in a row with the same heading and speed are
+one move, so a log can have a line for each tick. A speed limit applies to the cleaned trip.
 
 ## How it works
 The shaper (src/shaper.stet) is a ZVD shaper in integers, so nothing is rounded as it runs. A tick

@@ -1,5 +1,6 @@
 // Some consecutive trips, with their moves in one list. It's the work that a core is given.
 import ./course { destination }
+import ./debouncing { Threshold }
 import ./motion { Move }
 import ./slowing { Limit }
 import ./tour { Route }
@@ -52,6 +53,18 @@ pub fn Batch.end_trip(edit self, route: Route? = none) {
   @ticks += motion.ticks_in(@moves[start..])
   @ends.push(@moves.size)
   if route is some(known) { @routes.push(known) }
+}
+
+// The same finished trips, with their twitches cleaned out.
+pub fn Batch.cleaned(self, threshold: Threshold) -> Batch {
+  var cleaned = Batch { earlier: @earlier, routes: @routes, ticks: @ticks }
+  cleaned.moves.reserve_exact(@moves.size)
+  for trip in 0..@trips() {
+    cleaned.moves.extend(debouncing.clean(@moves_of(trip), threshold))
+    cleaned.ends.push(cleaned.moves.size)
+  }
+
+  cleaned
 }
 
 // The same finished trips, under a speed limit. One that takes no time is left with no moves.

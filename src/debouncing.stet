@@ -1,8 +1,12 @@
 // Cleans a joystick's twitches out of a trip's moves, and keeps their time.
 import ./motion { Command, Move }
+import ./script { Seconds }
 
 // How many ticks a move or a wait has to last, to be no twitch.
 pub type Threshold = Int where 1 <= it <= motion.ticks_per_second
+
+// The same in seconds, as it's typed. Its units are ticks.
+pub type Debounce = Seconds where 0.01 <= it <= 1, "must be 0.01 to 1"
 
 // An unbroken run of ticks with one command, however many Moves it was typed as.
 data Run {

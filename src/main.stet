@@ -6,6 +6,7 @@ import terminal
 import extra/term_ui as ui
 import ./batch { Batch }
 import ./bowl { Bowl }
+import ./debouncing { Debounce }
 import ./game { Game }
 import ./intake { BadLine, Intake }
 import ./report
@@ -35,6 +36,7 @@ type Command =
 data DriveOptions {
   print: Detail = :trips,  // a report on each trip, just the totals, or every tick as CSV
   limit: Policy?,          // a speed limit of 1 to 120 cm/s, or best for the highest with no spill
+  debounce: Debounce?,     // ignore any move or wait that's shorter than this, from 0.01 to 1
 } where can_print(print, limit), "--limit best can't be used with --print ticks"
 
 data TourOptions {
@@ -53,7 +55,10 @@ Options is cli.Cli {
   bowl as "--bowl", tuning as "--tuning PERCENT", command as "COMMAND"
 }
 
-DriveOptions is cli.Cli { print as "--print", limit as "--limit LIMIT" }
+DriveOptions is cli.Cli {
+  print as "--print", limit as "--limit LIMIT", debounce as "--debounce SECONDS"
+}
+
 TourOptions is cli.Cli { print as "--print", limit as "--limit LIMIT" }
 
 type NoScreen { reason: LogLine }
@@ -61,7 +66,7 @@ type NoScreen { reason: LogLine }
 // Each trip is reported as soon as it's been typed.
 fn drive(setup: Setup, file: cli.File?, options: DriveOptions) {
   intake = Intake(io.reader_or_stdin(file?.path()), options.print)
-  shift = Shift { setup, detail: options.print, limit: options.limit }
+  shift = Shift { setup, detail: options.print, limit: options.limit, debounce: options.debounce }
   shift.begin()
   shift.run(intake, Intake.next)
 }

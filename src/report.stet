@@ -1,4 +1,5 @@
 // Puts the setup and the totals into words.
+import ./debouncing { Debounce }
 import ./motion { ticks_per_second }
 import ./outcome { Outcome, Score }
 import ./shaper
@@ -31,6 +32,10 @@ pub fn describe_limit(policy: Policy) -> Text {
     :fixed(limit) => "The speed limit is {limit} cm/s.\n"
     :best => "Each robot has its own best speed limit for each trip.\n"
   }
+}
+
+pub fn describe_debounce(debounce: Debounce) -> Text {
+  "Twitches under {debounce} s are ignored.\n"
 }
 
 pub fn row(name: Str, time: Str, lost: Str, last: Str) -> Text {

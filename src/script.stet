@@ -13,7 +13,7 @@ import ./usual { Block }
 const max_trip_ticks = Int.max_value() / (top_speed * fine)
 
 // A hundredth of a second is a tick.
-type Seconds = Decimal(2)
+pub type Seconds = Decimal(2)
 
 claim ticks_per_second == 100
 

@@ -5,6 +5,7 @@ import ./batch { Batch }
 import ./best { Limits }
 import ./chart
 import ./course
+import ./debouncing { Debounce }
 import ./fleet
 import ./motion { Position }
 import ./page { Page }
@@ -40,7 +41,7 @@ pub fn Detail.is_full(self, batch: Batch) -> Bool {
     or (self is :ticks and rows_in(batch) >= batch_rows)
 }
 
-pub data Shift { setup: Setup, detail: Detail, limit: Policy? = none }
+pub data Shift { setup: Setup, detail: Detail, limit: Policy? = none, debounce: Debounce? = none }
 
 // The CSV has no totals, so its work leaves them empty.
 type Work = done(Page, Totals) | too_long_to_hold(Batch)
@@ -59,7 +60,9 @@ locked port Pages = SparePages { lend, give_back }
 
 // Prints the heading, which comes before any input is read.
 pub fn Shift.begin(self) {
-  heading = report.describe_setup(@setup) + (@limit.map(report.describe_limit) else "")
+  heading = report.describe_setup(@setup)
+    + (@limit.map(report.describe_limit) else "")
+    + (@debounce.map(report.describe_debounce) else "")
   print(match @detail {
     :trips => heading + chart.legend
     :totals => heading
@@ -110,7 +113,9 @@ fn Shift.work_on(self, take given: Batch) -> Work {
       and course.leads_to((old given).moves_of(number - (old given).earlier - 1), made.position)
   }
 
-  batch = if @limit is some(:fixed(limit)) { given.slowed(limit) } else { take given }
+  // Cleaning comes first, since slowing stretches a twitch, and can end a leg with a single tick.
+  cleaned = if @debounce is some(seconds) { given.cleaned(seconds.units) } else { take given }
+  batch = if @limit is some(:fixed(limit)) { cleaned.slowed(limit) } else { take cleaned }
   if @detail is :ticks and rows_in(batch) > max_held_rows { return :too_long_to_hold(batch) }
   var page = Pages.lend()
   if @detail is not :totals and @detail.is_full(batch) { page.reserve(page_room) }
