@@ -91,8 +91,9 @@ That plain code, a tick at a time (src/trip.stet), defines every answer. It runs
   code. That's about one trip in a thousand on a tour, and one in a hundred in a rough log.
 - Lines such as `east 0.25 40` are parsed 64 at a time (src/usual.stet).
 
-A limit rewrites a trip's moves before either robot gets them (src/slowing.stet). `best` tries each
-limit from 120 down, and gives one up at its first drop (src/best.stet).
+`--debounce` (src/debouncing.stet) and then a limit (src/slowing.stet) rewrite a trip's moves before
+either robot gets them. `best` tries each limit from 120 down, and gives one up at its first drop
+(src/best.stet).
 
 ## Speed
 These are for four cores with AVX-512, with the output thrown away. They took up to twice as
@@ -124,7 +125,8 @@ they don't rule out a panic.
 - The shaped robot is never faster than the fastest move.
 
 **Every trip that `drive` or `tour` reports,** whether or not a convoy made it. Under a limit, a
-robot's course is that of its slowed moves.
+robot's course is that of its slowed moves. With `--debounce`, a trip's moves are the cleaned ones,
+here and under "Speed limits".
 - Each travel time is when that robot last stops on its course, and by then it has driven exactly
   to the reported spot.
 - No more soup is lost than was served. In a convoy that's checked on every trip, with a panic if
@@ -145,6 +147,16 @@ them out, and adding up the totals, are only tested.
 That a trial finds a spill just when the report would show a loss is only tested. So is that
 `--limit N` slows the reports and the CSV to that N, and gives the same figures as a `best` of N.
 So are the slowed moves' exact ticks, against a model, and that splitting a move changes none.
+
+**Twitches**
+- A cleaned trip lasts as long as the typed one. Each of its ticks has the command of the latest
+  tick so far that's not in a twitch, or a stop if there's none.
+- So a trip with no twitch keeps every tick's command, and splitting a move changes none. Nor does
+  changing the twitches' headings and speeds, so long as the same ticks are still twitches.
+- The reported spot is exactly where the cleaned moves lead, under any limit.
+
+That the rest of a report and the CSV come from the cleaned trip is only tested. So is reading the
+option.
 
 **A convoy** keeps no velocities or positions, so its claims are about what its soups feel.
 - In every lane and tick, the jolt that's handed to a soup is the change in its own robot's velocity

@@ -57,9 +57,16 @@ pub fn Batch.end_trip(edit self, route: Route? = none) {
 
 // The same finished trips, with their twitches cleaned out.
 pub fn Batch.cleaned(self, threshold: Threshold) -> Batch {
+  claim result.earlier == @earlier and result.trips() == @trips()
+  claim every trip in 0..@trips() {
+    result.moves_of(trip) == debouncing.clean(@moves_of(trip), threshold)
+  }
+
   var cleaned = Batch { earlier: @earlier, routes: @routes, ticks: @ticks }
   cleaned.moves.reserve_exact(@moves.size)
   for trip in 0..@trips() {
+    invariant cleaned.ends.size == trip and cleaned.start_of(trip) == cleaned.moves.size
+
     cleaned.moves.extend(debouncing.clean(@moves_of(trip), threshold))
     cleaned.ends.push(cleaned.moves.size)
   }

@@ -1,4 +1,7 @@
 // Cleans a joystick's twitches out of a trip's moves, and keeps their time.
+part debouncing_spec
+
+import ./course { command_at, duration }
 import ./motion { Command, Move }
 import ./script { Seconds }
 
@@ -18,9 +21,18 @@ data Run {
 
 // A Move that takes no time doesn't break the run.
 fn run_from(moves: [Move], start: Size) -> Run {
+  claim start < result.end <= moves.size and result.command == moves[start].command
+  claim result.ticks == duration(moves[..result.end]) - duration(moves[..start])
+  claim every move in moves[start..result.end] { move.ticks == 0 or move.command == result.command }
+  claim if moves.get(result.end) is some(next) { next.ticks > 0 and next.command != result.command }
+
   command = moves[start].command
   var ticks: Size = 0, end = start
   while end < moves.size and (moves[end].command == command or moves[end].ticks == 0) {
+    invariant start <= end <= moves.size
+      and ticks == duration(moves[..end]) - duration(moves[..start])
+    invariant every move in moves[start..end] { move.ticks == 0 or move.command == command }
+
     ticks += moves[end].ticks
     end += 1
   }
@@ -30,17 +42,42 @@ fn run_from(moves: [Move], start: Size) -> Run {
 
 // Through a twitch, the last command that wasn't one is held.
 pub fn clean(moves: [Move], threshold: Threshold) -> List<Move> {
+  // The trip takes as long, and each tick has the latest command that's no twitch's.
+  claim duration(result) == duration(moves)
+  claim every tick in 0..duration(moves) {
+    command_at(result, tick) == steady_at(moves, threshold, tick)
+  }
+
   var cleaned = List<Move>(), held = motion.stop, start: Size = 0
+  spec var now = 0
   while start < moves.size {
+    invariant start <= moves.size and now == duration(moves[..start]) and now == duration(cleaned)
+    invariant every tick in 0..now {
+      command_at(cleaned, tick) == steady_at(moves, threshold, tick)
+    }
+
+    invariant if start < moves.size {
+      held == steady_at(moves, threshold, now - 1)
+        and (now == 0
+          or (moves[start].ticks > 0 and moves[start].command != command_at(moves, now - 1)))
+    }
+
     run = run_from(moves, start)
+    proof run_in_ticks(moves, start, run)
+    spec so_far = cleaned
+
     is_last_wait = run.command == motion.stop and run.end == moves.size
     if run.ticks < threshold and not is_last_wait {
       cleaned.push(Move { command: held, ticks: u32(run.ticks) })
+      proof short_run_is_ignored(moves, threshold, run, now, now + run.ticks - 1)
     } else {
       cleaned.extend(moves[start..run.end])
       held = run.command
+      proof steady_run_is_kept(moves, threshold, run, now)
     }
 
+    proof adds_a_run(so_far, cleaned, held)
+    spec now += run.ticks
     start = run.end
   }
 

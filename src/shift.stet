@@ -7,7 +7,7 @@ import ./chart
 import ./course
 import ./debouncing { Debounce }
 import ./fleet
-import ./motion { Position }
+import ./motion { Move, Position }
 import ./page { Page }
 import ./report { Totals }
 import ./slowing { Policy }
@@ -106,11 +106,17 @@ pub inline fn Shift.run<S: Owned, E: Copy>(
   if @detail is not :ticks { print(totals.describe(has_ticks: @limit is not some(:best))) }
 }
 
+spec fn Shift.leads_to(self, moves: [Move], spot: Position) -> Bool {
+  seconds = @debounce else return course.leads_to(moves, spot)
+  course.leads_to(debouncing.clean(moves, seconds.units), spot)
+}
+
 fn Shift.work_on(self, take given: Batch) -> Work {
-  // Under any limit, the reported spot is where the moves lead with none.
+  // Under any limit, the reported spot is where the moves lead with none. With a debounce,
+  // those are the cleaned moves.
   claim before trip_report.write(_, number, _, made, _) {
     0 < number - (old given).earlier <= (old given).trips()
-      and course.leads_to((old given).moves_of(number - (old given).earlier - 1), made.position)
+      and @leads_to((old given).moves_of(number - (old given).earlier - 1), made.position)
   }
 
   // Cleaning comes first, since slowing stretches a twitch, and can end a leg with a single tick.
