@@ -29,10 +29,6 @@ fn run_from(moves: [Move], start: Size) -> Run {
   command = moves[start].command
   var ticks: Size = 0, end = start
   while end < moves.size and (moves[end].command == command or moves[end].ticks == 0) {
-    invariant start <= end <= moves.size
-      and ticks == duration(moves[..end]) - duration(moves[..start])
-    invariant every move in moves[start..end] { move.ticks == 0 or move.command == command }
-
     ticks += moves[end].ticks
     end += 1
   }

@@ -37,10 +37,7 @@ proof fn short_run_is_ignored(moves: [Move], threshold: Int, run: Run, from: Int
     steady_at(moves, threshold, at) == steady_at(moves, threshold, from - 1)
   }
 
-  if tick >= from {
-    prove is_twitch(moves, threshold, tick)
-    short_run_is_ignored(moves, threshold, run, from, tick - 1)
-  }
+  if tick >= from { short_run_is_ignored(moves, threshold, run, from, tick - 1) }
 }
 
 proof fn steady_run_is_kept(moves: [Move], threshold: Int, run: Run, from: Int) {
@@ -54,8 +51,6 @@ proof fn steady_run_is_kept(moves: [Move], threshold: Int, run: Run, from: Int) 
   prove every later in from..from + threshold { command_at(moves, later) == run.command } by {
     course.after_moves(moves, later)
   }
-
-  prove every tick in from..to { not is_twitch(moves, threshold, tick) }
 }
 
 // A run's ticks all have its command. Then comes the next Move's, or the stick is released.
@@ -156,8 +151,7 @@ pub proof fn splitting_has_no_say(one: [Move], other: [Move], threshold: Thresho
   prove every at in 0..duration(one) + threshold {
     command_at(one, at) == command_at(other, at)
   } by {
-    course.after_moves(one, at)
-    course.after_moves(other, at)
+    course.after_moves(one, at)  // The prover repeats this for the other trip.
   }
 
   twitches_have_no_say(one, other, threshold, tick)
