@@ -110,6 +110,9 @@ One long trip uses one core, at about 15 ns a tick. `STET_CORES=1` keeps any run
 `drive` holds a trip's moves until it ends, at 8 bytes each, and a limit makes slowed copies of
 them.
 
+`--debounce` adds about 0.1 s or less to a log of 5 million lines. Its copies triple the memory that
+one huge trip takes.
+
 `tour --trips 1000 --limit best` takes about 0.3 s. A trip that's calm for a long time before it
 spills is much slower, since that part is run again for each limit below its fastest move.
 
