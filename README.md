@@ -117,58 +117,60 @@ one huge trip takes.
 spills is much slower, since that part is run again for each limit below its fastest move.
 
 ## What's proved
-src/course.stet says what a trip's moves call for at each tick: the raw robot's velocity is the
-command, and the shaped robot's is the convolution of the commands with the impulses. The plain code
-and the convoys are both proved against that *course*. The proofs are about calls that return, so
-they don't rule out a panic.
+A robot's *course* is the velocity that a trip's moves call for at each tick (src/course.stet). For
+the raw robot that's the command, and for the shaped one it's the convolution of the commands with
+the impulses.
+
+These gaps apply throughout:
+- The proofs cover where and when the robots stop, and how fast they go. The figures for soup lost
+  and slosh left, and the charts, are only tested, apart from the rules about soup below.
+- They cover a report's figures before those are rounded and laid out. That every trip is reported,
+  once and in order, is only tested. So are the totals and the CSV.
+- That the options you type are the ones that get used is only tested.
+- They're about calls that return, so they don't rule out a panic.
 
 **The course**
 - The three weights are never negative, and sum to exactly one.
 - So both robots come to rest at exactly the spot where the moves lead.
 - The shaped robot is never faster than the fastest move.
 
-**Every trip that `drive` or `tour` reports,** whether or not a convoy made it. Under a limit, a
-robot's course is that of its slowed moves. With `--debounce`, a trip's moves are the cleaned ones,
-here and under "Speed limits".
-- Each travel time is when that robot last stops on its course, and by then it has driven exactly
-  to the reported spot.
+**Each report from `drive` or `tour`,** whether or not a convoy made the trip
+- The reported spot is exactly where the trip's moves lead, and no speed limit changes it. With
+  `--debounce`, it's where the cleaned moves lead.
+- Each travel time is when that robot last stops on the course of the moves that it was given, and
+  by then it has driven exactly to that spot. That it's given the cleaned or slowed moves, and not
+  others that end at the same spot, is only tested.
 - No more soup is lost than was served. In a convoy that's checked on every trip, with a panic if
   it fails.
 
-This holds of the figures that are passed to the report's writer, under that trip's number. Laying
-them out, and adding up the totals, are only tested.
-
 **Speed limits**
-- Under any limit, `best` included, the reported spot is exactly where the moves lead with none.
 - On the course of the slowed moves, neither robot is ever faster than the limit, or than the
-  fastest given move that takes any time.
-- With `best`, each robot's travel time is that of its course under the limit that's passed to the
-  report's writer for it.
-- The search gives no limit just when a trial of the given trip finds no spill. Otherwise the trial
-  finds one at every limit above its answer, and none at the answer, unless that's 1.
-
-That a trial finds a spill just when the report would show a loss is only tested. So is that
-`--limit N` slows the reports and the CSV to that N, and gives the same figures as a `best` of N.
-So are the slowed moves' exact ticks, against a model, and that splitting a move changes none.
+  fastest move that takes any time. That slowing keeps the route, takes no longer than it must and
+  isn't changed by splitting a move is only tested.
+- With `best`, each robot's travel time is the one for the limit that's shown beside it.
+- The search for `best` gives no limit just when its trial of the trip finds no spill. Otherwise it
+  gives the highest limit whose trial finds none, or 1 if every limit spills. That a trial agrees
+  with the report about spills, and that each robot gets its own search's answer, are only tested.
+  So is that `--limit N` gives the same figures as a `best` of N.
 
 **Twitches**
 - A cleaned trip lasts as long as the typed one. Each of its ticks has the command of the latest
   tick so far that's not in a twitch, or a stop if there's none.
-- So a trip with no twitch keeps every tick's command, and splitting a move changes none. Nor does
-  changing the twitches' headings and speeds, so long as the same ticks are still twitches.
-- The reported spot is exactly where the cleaned moves lead, under any limit.
+- So cleaning changes no tick of a trip that has no twitch, and it doesn't matter how a move is
+  split into lines.
+- A twitch's heading and speed change no cleaned tick, so long as the same ticks are still twitches.
+  A twitch that's changed to match its neighbor joins that move, and may then count.
 
-That the rest of a report and the CSV come from the cleaned trip is only tested. So is reading the
-option.
+**A convoy** keeps no velocities or positions. It gives each soup a *jolt* when its robot's velocity
+changes.
+- At every tick, a soup's jolt is the change in its own robot's velocity on the course, times a
+  scale. Rounding moves it by under a ten-thousandth of the smallest jolt. That the scale suits the
+  bowl, and what the soup does with its jolts, are only tested.
+- A soup gets all of its robot's jolts, unless its bowl is empty first.
+- A convoy allocates no memory as it drives, however long its trips are.
 
-**A convoy** keeps no velocities or positions, so its claims are about what its soups feel.
-- In every lane and tick, the jolt that's handed to a soup is the change in its own robot's velocity
-  on the course, times a scale. Its rounding is under 1e-10, where the smallest change makes over
-  1e-6. That the scale is the right one for the bowl is only tested.
-- A soup is carried past its robot's last jolt, unless its bowl is empty by then.
-- A run allocates no memory, however long its trips are.
-
-What a lane's soup does with those jolts is only tested.
+Those proofs need the last impulse to have some weight, and the scale to be from 0.1 to 1. Both are
+checked as a convoy is set up, and the tests try every bowl's scale and every tuning.
 
 **The plain code**
 - At every tick, the shaped robot's velocity is the convolution of the commands with the impulses,
@@ -178,21 +180,18 @@ What a lane's soup does with those jolts is only tested.
 - Each soup is jolted by the change in its own robot's velocity. The size of the wave that this
   raises is only tested.
 - Soup spills in a tick just when its crest tops the rim and there's some left, and no more is lost
-  than was served. The rim's height above the soup is within 0.001 mm of what the dish's size and
-  the soup that's left make it. How much spills is only tested.
+  than was served. The rim's height above the soup is right to 0.001 mm, for the dish and the soup
+  that's left. How much spills is only tested.
 - In `play`, the raw robot only gets anywhere by driving there, and is always at a spot that the
   bumper counts as clear. Which spots those are is only tested.
 
 **Reading and writing**
-- `drive` only takes its input for finished once it has noted the input's end. That a failed read is
-  never noted as the end, and is reported after the trips before it, is only tested.
+- `drive`'s reader says that there are no more trips only after it has noted the input's end. That a
+  failed read is never noted as the end, and is reported after the trips before it, is only tested.
 - The quick parser cuts the text into whole lines, and each move that it supplies is the one that
   the full parser would read from that line. Gathering the lines into trips is only tested.
 - The number writers give the decimal digits of a count, with its commas, or as hundredths or
   thousandths. Rounding a float to such a count is only tested.
-
-A convoy's proofs also need its last impulse to have some weight, and a jolt's scale to be from 0.1
-to 1. Those two are checked as it's set up, and the tests try every bowl's scale and every tuning.
 
 ## What's only tested
 - A convoy's soup lost, slosh left, count of ticks and bars are just what the plain code gives. That
