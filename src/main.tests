@@ -13,7 +13,7 @@ test "drive reports each trip, and the totals" with scenarios {
   stdout = """
     The bowl holds 1,017.9 mL, 20 mm below its rim, and sloshes every 0.54 s.
     The shaper sends 27.4% of a command now, 49.9% after 0.27 s, 22.7% after 0.54 s.
-    In the charts, █ is a wave up to the rim, ! a spill and · an empty bowl.
+    In the charts, █ is a wave near or over 20 mm, ! a spill and · an empty bowl.
 
     Trip 1: both robots stop 1.80 m east and 0.60 m north
               travel time       soup lost  slosh left
@@ -156,12 +156,35 @@ fn expect_output(arguments: Str, input: Str, stdout: Str) {
   })
 }
 
+// The raw robot's 28th bar is for a wave of 20.6 mm, when the rim is 52.6 mm above the soup.
+test "the legend is still true after a spill" with scenarios {
+  stdout = """
+    The bowl holds 1,017.9 mL, 20 mm below its rim, and sloshes every 0.54 s.
+    The shaper sends 27.4% of a command now, 49.9% after 0.27 s, 22.7% after 0.54 s.
+    In the charts, █ is a wave near or over 20 mm, ! a spill and · an empty bowl.
+
+    Trip 1: both robots stop 12.00 m east and 0.00 m north
+              travel time       soup lost  slosh left
+      raw         10.00 s      1,017.9 mL     no soup
+      shaped      10.54 s         22.4 mL     0.00 mm
+      raw    |!!!!!!!!!█!!████████████████▇▇▇▇▆▅▆▅▄▅▄▄▄▃▄▃▂▃▃▂▂▂▂▂▂▂▂▁▂▁█!!·······|
+      shaped |!!!▂                                                      ▄!!!      |
+
+    In all: 1 trip, 1,055 ticks
+              travel time       soup lost clean trips
+      raw         10.00 s      1,017.9 mL           0
+      shaped      10.54 s         22.4 mL           0
+
+    """
+  expect_output("drive", "east 10 120\n", stdout)
+}
+
 test "--limit N reports the slowed trip" with scenarios {
   stdout = """
     The bowl holds 1,017.9 mL, 20 mm below its rim, and sloshes every 0.54 s.
     The shaper sends 27.4% of a command now, 49.9% after 0.27 s, 22.7% after 0.54 s.
     The speed limit is 21 cm/s.
-    In the charts, █ is a wave up to the rim, ! a spill and · an empty bowl.
+    In the charts, █ is a wave near or over 20 mm, ! a spill and · an empty bowl.
 
     Trip 1: both robots stop 1.80 m east and 0.66 m north
               travel time       soup lost  slosh left
@@ -260,7 +283,7 @@ test "--limit best reports each robot under its own limit" with scenarios {
     The bowl holds 1,017.9 mL, 20 mm below its rim, and sloshes every 0.54 s.
     The shaper sends 27.4% of a command now, 49.9% after 0.27 s, 22.7% after 0.54 s.
     Each robot has its own best speed limit for each trip.
-    In the charts, █ is a wave up to the rim, ! a spill and · an empty bowl.
+    In the charts, █ is a wave near or over 20 mm, ! a spill and · an empty bowl.
 
     Trip 1: both robots stop 0.60 m east and 0.00 m north
               travel time       soup lost  slosh left  speed limit
@@ -305,7 +328,7 @@ test "--limit best shows the loss of a robot that spills at every limit" with sc
     The cup holds 318.1 mL, 15 mm below its rim, and sloshes every 0.32 s.
     The shaper sends 27.4% of a command now, 49.9% after 0.16 s, 22.7% after 0.32 s.
     Each robot has its own best speed limit for each trip.
-    In the charts, █ is a wave up to the rim, ! a spill and · an empty bowl.
+    In the charts, █ is a wave near or over 15 mm, ! a spill and · an empty bowl.
 
     Trip 1: both robots stop 0.00 m east and 0.00 m north
               travel time       soup lost  slosh left  speed limit
@@ -345,7 +368,7 @@ test "--limit best on a tour" with scenarios {
     The bowl holds 1,017.9 mL, 20 mm below its rim, and sloshes every 0.54 s.
     The shaper sends 27.4% of a command now, 49.9% after 0.27 s, 22.7% after 0.54 s.
     Each robot has its own best speed limit for each trip.
-    In the charts, █ is a wave up to the rim, ! a spill and · an empty bowl.
+    In the charts, █ is a wave near or over 20 mm, ! a spill and · an empty bowl.
 
     Trip 1, kitchen to table 5: both robots stop 2.70 m east and 1.20 m south
               travel time       soup lost  slosh left  speed limit
@@ -433,7 +456,7 @@ test "--debounce reports the cleaned trips" with scenarios {
     The bowl holds 1,017.9 mL, 20 mm below its rim, and sloshes every 0.54 s.
     The shaper sends 27.4% of a command now, 49.9% after 0.27 s, 22.7% after 0.54 s.
     Twitches under 0.05 s are ignored.
-    In the charts, █ is a wave up to the rim, ! a spill and · an empty bowl.
+    In the charts, █ is a wave near or over 20 mm, ! a spill and · an empty bowl.
 
     Trip 1: both robots stop 0.60 m east and 0.00 m north
               travel time       soup lost  slosh left
@@ -473,7 +496,7 @@ test "--debounce at a trip's start and end, and on a trip of nothing but twitche
     The bowl holds 1,017.9 mL, 20 mm below its rim, and sloshes every 0.54 s.
     The shaper sends 27.4% of a command now, 49.9% after 0.27 s, 22.7% after 0.54 s.
     Twitches under 0.10 s are ignored.
-    In the charts, █ is a wave up to the rim, ! a spill and · an empty bowl.
+    In the charts, █ is a wave near or over 20 mm, ! a spill and · an empty bowl.
 
     Trip 1: both robots stop 0.45 m east and 0.11 m north
               travel time       soup lost  slosh left
