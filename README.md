@@ -20,7 +20,8 @@ The last one reports:
       raw    |!!!!!!!!!!!!!!!!!██!█████████▇▇█▆!!!!!!!!!!!!█!!█!!█!!██████████████|
       shaped |▅▆▄▄▅▄                           ▄▇▆▄▆▆▁          ▃▄▃▃▃▃            |
 
-The bars are the wave's height over time, and `!` is a spill.
+The bars are the wave's height over time, and `!` is a spill. `█` is a wave near or over the rim of
+a full dish: 15 mm for the cup, 20 for the bowl and 30 for the tureen. A spill doesn't change that.
 
 ## Why not just drive slower?
 `--limit best` finds the highest speed limit at which each robot loses no soup.

@@ -1,10 +1,10 @@
 // Draws the height of each robot's waves over time, as a row of bars.
-import ./bowl { Soup }
+import ./bowl { Bowl, Soup }
 import ./motion { Move, ticks_per_second }
 import ./shaper { Impulses }
 import ./trip { Setup, Trip }
 
-// A bar is a wave's height in eighths of the rim's, or one of the two marks.
+// A bar is a wave's height in eighths of a fresh bowl's rim, or one of the two marks.
 pub type Bar = u8 where it <= empty_mark
 
 pub const spill_mark = 9
@@ -17,7 +17,9 @@ pub fn symbol(bar: Bar) -> Char {
   if bar == spill_mark { '!' } else if bar == empty_mark { '·' } else { blocks[bar] }
 }
 
-pub const legend = "In the charts, █ is a wave up to the rim, ! a spill and · an empty bowl.\n"
+pub fn legend(dish: Bowl) -> Text {
+  "In the charts, █ is a wave near or over {dish.rim} mm, ! a spill and · an empty bowl.\n"
+}
 
 pub const max_bars = 68
 

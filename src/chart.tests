@@ -27,7 +27,7 @@ test "a full bar is a wave of the height in the legend, however much has spilled
   dish: Bowl,
   short: List<plain.ShortMove>,
 ) {
-  stated = legend.words().filter_map(word => word.to_float())
+  stated = legend(dish).words().filter_map(word => word.to_float())
   expect stated.size == 1
 
   var trip = Trip(Setup { bowl: dish }, motion.Position {})

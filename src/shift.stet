@@ -64,7 +64,7 @@ pub fn Shift.begin(self) {
     + (@limit.map(report.describe_limit) else "")
     + (@debounce.map(report.describe_debounce) else "")
   print(match @detail {
-    :trips => heading + chart.legend
+    :trips => heading + chart.legend(@setup.bowl)
     :totals => heading
     :ticks => tick_rows.header
   })

@@ -2,7 +2,8 @@
 """Checks long runs against digests of what the program printed before it was tuned.
 
 That version made every trip a tick at a time, on one core. These runs are long enough that all of
-the cores take part, and that hundreds of trips are too close for a convoy to call.
+the cores take part, and that hundreds of trips are too close for a convoy to call. Where the
+wording or the layout has changed since, that output was edited to match before it was digested.
 """
 import hashlib
 import os
@@ -36,13 +37,13 @@ write_log("short", 50)
 
 RUNS = {
     "tour --trips 200000 --print totals": "4deb786c196cff45",
-    "tour --trips 200000": "c5777b1ba6324fe1",
-    "tour --trips 30000 --seed 2 --bowl cup --tuning 50": "b7d11d872636720e",
-    "tour --trips 30000 --seed 3 --bowl tureen --tuning 200": "435d4fad7eb239f0",
+    "tour --trips 200000": "84e2a1817c129739",
+    "tour --trips 30000 --seed 2 --bowl cup --tuning 50": "f00fdb745d14c16e",
+    "tour --trips 30000 --seed 3 --bowl tureen --tuning 200": "8f696093ca216b09",
     "tour --trips 1000 --print ticks": "895a7eeeed9c2b85",
-    "drive long": "9879389c28f4a11e",
-    "drive long --bowl cup --tuning 90": "6af8a3524b08bdbe",
-    "drive long --bowl tureen": "e5b9baac38b36aff",
+    "drive long": "1eb82c64a3296033",
+    "drive long --bowl cup --tuning 90": "0316d52248d5a700",
+    "drive long --bowl tureen": "6fc9cfeefb744ebd",
     "drive short --print ticks": "2cc9d62230d34acc",
 }
 
