@@ -657,6 +657,111 @@ test "--debounce reports a trip before the input ends, and a bad twitch is bad" 
   })
 }
 
+fn wavering_message(trip: Int, seconds: Str) -> Text {
+  "soup: trip {trip}: the joystick twitches for over 1 s, from {seconds} s into the trip\n"
+}
+
+const wavering_west = "west 0.02 40\nwest 0.02 41\n".repeat(250)
+
+test "--debounce refuses a wavering stick, even if the trip has nothing else" with scenarios {
+  stdout = """
+    The bowl holds 1,017.9 mL, 20 mm below its rim, and sloshes every 0.54 s.
+    The shaper sends 27.4% of a command now, 49.9% after 0.27 s, 22.7% after 0.54 s.
+    Twitches under 0.05 s are ignored.
+    In the charts, █ is a wave near or over 20 mm, ! a spill and · an empty bowl.
+
+    """
+  (first_line, from) = each(("east 1 120\n", "1.00"), ("", "0.00"))
+  with_tool(() => {
+    expect run_command("drive --debounce 0.05", input: first_line + wavering_west)
+      == CommandResult { exit_code: 1, stdout, stderr: wavering_message(1, from) }
+  })
+}
+
+test "--debounce takes twitches that last exactly 1 s in a row" with scenarios {
+  stdout = """
+    The bowl holds 1,017.9 mL, 20 mm below its rim, and sloshes every 0.54 s.
+    The shaper sends 27.4% of a command now, 49.9% after 0.27 s, 22.7% after 0.54 s.
+    Twitches under 0.50 s are ignored.
+    In the charts, █ is a wave near or over 20 mm, ! a spill and · an empty bowl.
+
+    Trip 1: both robots stop 0.45 m east and 0.00 m north
+              travel time       soup lost  slosh left
+      raw          3.50 s          0.0 mL    13.65 mm
+      shaped       4.04 s          0.0 mL     0.00 mm
+      raw    |▄▅▅▃▅▅▂▄▄▃▃▄▄▂▃▄▂▃▃▃▂▃▃▁▃▄▃▁▃▃▂▃▃▃▂▃▃▁▂▂▂▂▂▂▄▅▅▃▅▅▃▄▄▃▃▄▄▂▄▄▂▃▃▃▂▃▃|
+      shaped |▁▁▁▁▁▁▁                                     ▁▁▁▁▁▁                 |
+
+    Trip 2: both robots stop 0.00 m east and 0.00 m north
+              travel time       soup lost  slosh left
+      raw          0.00 s          0.0 mL     0.00 mm
+      shaped       0.00 s          0.0 mL     0.00 mm
+      raw    |                                                                |
+      shaped |                                                                |
+
+    In all: 2 trips, 505 ticks
+              travel time       soup lost clean trips
+      raw          3.50 s          0.0 mL           2
+      shaped       4.04 s          0.0 mL           2
+
+    """
+  input = "east 1 15\nwest 0.4\nwait 0.2\nsouth 0.4\neast 0.25 10\neast 0.25 10\n"
+    + "north 0.4\nwest 0.4\nsouth 0.2\nwait 0.3\nserve\n"
+    + "east 0.4\nwest 0.4\nnorth 0.2\n"
+  expect_output("drive --debounce 0.5", input, stdout)
+}
+
+test "a wavering trip is refused after those before it, with its time as typed" with scenarios {
+  stdout = """
+    The cup holds 318.1 mL, 15 mm below its rim, and sloshes every 0.32 s.
+    The shaper sends 27.4% of a command now, 49.9% after 0.16 s, 22.7% after 0.32 s.
+    The speed limit is 10 cm/s.
+    Twitches under 0.50 s are ignored.
+    In the charts, █ is a wave near or over 15 mm, ! a spill and · an empty bowl.
+
+    Trip 1: both robots stop 0.00 m east and 0.20 m north
+              travel time       soup lost  slosh left
+      raw          2.00 s          0.0 mL     8.17 mm
+      shaped       2.32 s          0.0 mL     0.00 mm
+      raw    |▃▄▃▃▄▃▂▃▃▁▃▃▁▃▃▂▂▂▂▂▂▂▁▂▂▁▂▂▁▂▂▁▁▁▁▁▁▁▁▁▃▄▄▂▄▄▂▃▃▂▃▃▂▂▃▂▂▃▂▁▂▂▁▂▂▁▂|
+      shaped |▁▁▁▁▁▁                                  ▁▁▁▁▁▁                     |
+
+    """
+  input = "north 1 20\nserve\n"
+    + "east 2 15\nwest 0.4\nwait 0.2\neast 0\nsouth 0.41\neast 1 15\nserve\n"
+    + "west 1\n"
+  with_tool(() => {
+    expect run_command("drive --bowl cup --limit 10 --debounce 0.5", input: input)
+      == CommandResult { exit_code: 1, stdout, stderr: wavering_message(2, "2.00") }
+  })
+}
+
+test "a wavering trip stops drive as a bad line does, with any options" with scenarios {
+  options = each("trips", "totals", "ticks", "ticks --limit 13", "trips --limit best")
+  count = each(0, 512, 1100)
+  (command, earlier) =
+    ("drive --debounce 0.05 --print {options}", "wait 0.01\nserve\nserve\n".repeat(count))
+  with_tool(() => {
+    at_bad_line = run_command(command, input: earlier + "oops\n")
+    expect run_command(command, input: earlier + wavering_west + "serve\neast 1\nserve\noops\n")
+      == CommandResult { ..at_bad_line, stderr: wavering_message(count + 1, "0.00") }
+  })
+}
+
+test "a wavering trip is judged when it ends, so a bad line in it comes first" with scenarios {
+  (last_line, stderr) = each(
+    ("serve\n", wavering_message(1, "0.00")),
+    ("serve 1\n", Text("soup: line 501: there are too many words\n")),
+  )
+  with_tool(() => {
+    process = start_command("drive --debounce 0.05")
+    process.type_text(wavering_west)
+    expect process.wait_for_exit(1s) is none
+    process.type_text(last_line)
+    expect process.wait_for_exit(1s) == 1 and process.stderr() == stderr
+  })
+}
+
 test "--debounce is written as a move's time is" with scenarios {
   (typed, shown) =
     each(("0.01", "0.01"), (".5", "0.50"), ("+1.", "1.00"), ("0.050", "0.05"), ("5e-2", "0.05"))
