@@ -2,6 +2,8 @@
 import tasks
 import extra/tui
 import server/scenarios { CommandResult, HostProcess, becomes_true, run_command, start_command }
+import ./motion
+import ./plain
 
 const two_trips = "east 3\nnorth 1.5 40\nserve\nwest 1 20\n"
 
@@ -759,6 +761,39 @@ test "a wavering trip is judged when it ends, so a bad line in it comes first" w
     expect process.wait_for_exit(1s) is none
     process.type_text(last_line)
     expect process.wait_for_exit(1s) == 1 and process.stderr() == stderr
+  })
+}
+
+// The stick is held west, released or held east.
+data Push { way: Int where -1 <= it <= 1, ticks: Int where 0 <= it <= 60 }
+
+test "a log is refused just when it wavers, and else no more than 1 s on end is replaced" (
+  pushes: [Push; 12],
+) with scenarios {
+  var log = "", typed = List<motion.Command>()
+  for Push { way, ticks } in pushes {
+    word = ["west", "wait", "east"][way + 1]
+    log.add("{word} {ticks}e-2\n")
+    typed.grow_by(ticks, motion.Command { east: i16(600 * way) })
+  }
+
+  threshold = each(35, 61, 100)
+  with_tool(() => {
+    result = run_command("drive --print ticks --debounce {threshold}e-2", input: log)
+    rows = result.stdout.lines()[1..]
+    if plain.wavering_start(typed, threshold) is some(from) {
+      expect result.exit_code == 1 and rows.is_empty()
+      expect result.stderr == wavering_message(1, "{from / 100}.{(from % 100).zero_pad(2)}")
+      return
+    }
+
+    expect result.exit_code == 0
+    var replaced = 0
+    for tick, command in typed {
+      is_kept = rows[tick].starts_with("1,{tick + 1},{command.east},")
+      replaced = if is_kept { 0 } else { replaced + 1 }
+      expect replaced <= 100
+    }
   })
 }
 

@@ -65,6 +65,21 @@ pub fn cleaned_ticks(commands: [Command], threshold: Int) -> List<Command> {
   cleaned
 }
 
+// The first tick that begins more than a second of nothing but twitches, if any does.
+pub fn wavering_start(commands: [Command], threshold: Int) -> Int? {
+  var twitches = List<Bool>()
+  for run in commands.chunks_by(command => command) {
+    is_last_wait = run[0] == motion.stop and twitches.size + run.size == commands.size
+    twitches.grow_by(run.size, run.size < threshold and not is_last_wait)
+  }
+
+  for tick in 0..twitches.size - 100 {
+    if not twitches[tick..tick + 101].has(false) { return tick }
+  }
+
+  none
+}
+
 pub fn batch_of(trips: [List<Move>]) -> Batch {
   var batch = Batch()
   for moves in trips {
