@@ -24,6 +24,7 @@
 10. Splitting a move over several lines changes no answer.
 11. With `--debounce`, a twitch's heading and speed never affect either robot.
 12. A trip with no twitch gets the same answer with `--debounce` as without.
+13. In a reported trip, `--debounce` never replaces more than 1 s of my log at a stretch.
 
 ## Other rules
 - A robot takes up a new velocity at once, with no limit on its acceleration.
@@ -55,6 +56,9 @@
 - Twitches are found in the trip as typed, in one pass, so a twitch's time never counts toward the
   moves around it. A speed limit then slows the cleaned trip, and `best` judges that trip. A limit
   neither makes a twitch nor saves one.
+- A trip is refused if twitches in a row last more than 1 s, even if it has nothing else, and with
+  any `--print` or `--limit`. The message gives when the first such stretch begins, as typed. A trip
+  is judged when it ends, so a bad line or a failed read in it is reported instead.
 - Except in CSV, `Twitches under 0.05 s are ignored.`, always with two decimals, follows the
   shaper's line and any line about the speed limit.
 - In `play`, a bumper releases the joystick when the raw robot comes within 30 cm of anything. A
@@ -63,5 +67,5 @@
   An empty bowl still serves a table.
 - `play` pauses while the terminal is too small. Quitting prints the totals, with the trip under
   way.
-- The exit code is 1 for a bad line, and 2 for a bad option, input that can't be read, output that
-  can't be written or no terminal. A closed output pipe ends it quietly, with 141.
+- The exit code is 1 for a bad line or a refused trip, and 2 for a bad option, input that can't be
+  read, output that can't be written or no terminal. A closed output pipe ends it quietly, with 141.

@@ -74,6 +74,11 @@ both robots keep getting the last move or wait that wasn't one, or stand still i
 none. A wait that ends a trip is never a twitch. Lines in a row with the same heading and speed are
 one move, so a log can have a line for each tick. A speed limit applies to the cleaned trip.
 
+If twitches in a row last more than 1 s in all, nobody can tell what the stick meant. `drive` then
+stops as it does at a bad line, with nothing of that trip, no totals and exit code 1:
+
+    soup: trip 1: the joystick twitches for over 1 s, from 1.00 s into the trip
+
 ## How it works
 The shaper (src/shaper.stet) is a ZVD shaper in integers, so nothing is rounded as it runs. A tick
 takes three multiplications for each axis, and one ring buffer of 512 bytes. The soup

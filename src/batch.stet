@@ -35,6 +35,9 @@ inline fn Batch.start_of(self, trip: Size) -> Size {
 
 pub inline fn Batch.moves_of(self, trip: Size) -> [Move] { @moves[@start_of(trip)..@ends[trip]] }
 
+// The moves of the trip that's being added.
+pub inline fn Batch.unfinished(self) -> [Move] { @moves[@start_of(@trips())..] }
+
 pub inline fn Batch.all_moves(self) -> [Move] { @moves }
 
 // Where a trip's moves begin and end in `all_moves`.

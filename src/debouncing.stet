@@ -11,6 +11,9 @@ pub type Threshold = Int where 1 <= it <= motion.ticks_per_second
 // The same in seconds, as it's typed. Its units are ticks.
 pub type Debounce = Seconds where 0.01 <= it <= 1, "must be 0.01 to 1"
 
+// Nobody can tell what a stick meant if it twitches for more ticks in a row than this. It *wavers*.
+const max_twitching = motion.ticks_per_second
+
 // An unbroken run of ticks with one command, however many Moves it was typed as.
 data Run {
   command: Command,
@@ -78,4 +81,20 @@ pub fn clean(moves: [Move], threshold: Threshold) -> List<Move> {
   }
 
   cleaned
+}
+
+// The tick at which the stick first begins to waver, if it ever does. Every move of a log goes
+// through this on one core, so it doesn't use `run_from`, whose loop the processor can't predict.
+pub fn find_wavering(moves: [Move], threshold: Threshold) -> Size? {
+  // The ticks from `from` up to the start of the current run are all twitches.
+  var now: Size = 0, from: Size = 0, run_start: Size = 0, command = motion.stop
+  for move in moves {
+    if move.ticks == 0 { continue }
+    if move.command != command { run_start = now }
+    if run_start - from > max_twitching { return from }
+    (command, now) = (move.command, now + move.ticks)
+    if now - run_start >= threshold { from = now }
+  }
+
+  if command != motion.stop and now - from > max_twitching { from } else { none }
 }

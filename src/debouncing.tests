@@ -60,3 +60,17 @@ test "splitting moves changes no tick" (lines: List<(Line, u8)>) {
   threshold = each(2, 3, 5, 8)
   expect ticks_of(clean(split, threshold)) == ticks_of(clean(whole, threshold))
 }
+
+test "the stick wavers from the first twitches that last over a second in a row" {
+  second = [east(40), wait(20), north(40)].list()
+  expect find_wavering(second + [wait(50)] + second + [wait(49), east(0)], 50) is none
+  expect find_wavering(second + [east(1)], 50) == 0
+  expect find_wavering(second + [wait(50)] + second + [east(1), wait(50)] + second + second, 50)
+    == 150
+}
+
+test "wavering is found as the plain rule says" (lines: List<Line>) {
+  moves = lines.map(line => line.move()).repeat(each(1, 10))
+  threshold = each(1, 5, 8, 13, 100)
+  expect find_wavering(moves, threshold) == plain.wavering_start(ticks_of(moves), threshold)
+}

@@ -2,7 +2,8 @@
 import io
 import tasks
 import ./batch { Batch }
-import ./script
+import ./debouncing { Debounce }
+import ./script { Wavering }
 import ./shift { Detail }
 
 pub data BadLine { number: Int, problem: script.Problem }
@@ -15,7 +16,7 @@ const byte_order_mark = "\u{feff}"
 pub type Intake {
   input: io.Reader,
   detail: Detail,
-  reader: script.Reader = script.Reader(),
+  reader: script.Reader,
   // How much of the buffered input is known to have no line's end in it.
   searched: Size = 0,
   has_ended: Bool = false,
@@ -23,9 +24,11 @@ pub type Intake {
   failure: Failure? = none,
 }
 
-type Failure = bad_line(BadLine) | unreadable(io.Error)
+type Failure = bad_line(BadLine) | wavering(Wavering) | unreadable(io.Error)
 
-pub fn Intake.new(take input: io.Reader, detail: Detail) -> Intake { Intake { input, detail } }
+pub fn Intake.new(take input: io.Reader, detail: Detail, debounce: Debounce? = none) -> Intake {
+  Intake { input, detail, reader: script.Reader(debounce) }
+}
 
 // Returns none at the end of the input.
 pub fn Intake.next(edit self) -> Batch? {
@@ -37,6 +40,7 @@ pub fn Intake.next(edit self) -> Batch? {
     failure = @failure else return none
     match failure {
       :bad_line(bad) => fail bad
+      :wavering(refused) => fail refused
       :unreadable(error) => fail error
     }
   }
@@ -63,6 +67,7 @@ inline fn Intake.read_until(edit self, is_enough: fn(Batch) -> Bool) {
     @read_some(is_enough) catch e {
       @failure = match e {
         script.Problem(problem) => :bad_line(BadLine { number: @reader.lines + 1, problem })
+        Wavering(refused) => :wavering(refused)
         io.Error(error) => :unreadable(error)
       }
     }

@@ -6,6 +6,7 @@
 //
 // `serve` ends a trip, and so does the end of the input. A # begins a comment.
 import ./batch { Batch }
+import ./debouncing { Debounce }
 import ./motion { Command, Heading, Move, Speed, fine, ticks_per_second, top_speed }
 import ./usual { Block }
 
@@ -23,6 +24,13 @@ pub table Problem | message: LogLine {
   bad_speed       | "expected a whole speed from 1 to 120 cm/s"
   extra_words     | "there are too many words"
   too_long        | "the trip is too long for the odometer, which holds 37 years"
+}
+
+// A trip that `--debounce` can't clean. Trips count from 1, and `from` is in ticks.
+pub data Wavering { trip: Size, from: Size }
+
+pub fn Wavering.message(self) -> LogLine {
+  "the joystick twitches for over 1 s, from {Seconds.units(@from)} s into the trip"
 }
 
 type Line = blank | move(Command, ticks: Size) | serve
@@ -78,6 +86,7 @@ fn parse_move(name: Str, arguments: [Str]) -> Line {
 
 // Gathers lines into trips.
 pub type Reader {
+  debounce: Debounce?,
   pub readonly batch: Batch = Batch(),
   // How many good lines it has read.
   pub readonly lines: Size = 0,
@@ -85,7 +94,7 @@ pub type Reader {
   ticks: Size = 0,
 }
 
-pub fn Reader.new() -> Reader { Reader {} }
+pub fn Reader.new(debounce: Debounce? = none) -> Reader { Reader { debounce } }
 
 // Reads the whole lines at the start of `text`, and returns their size. It stops early if a line
 // leaves the batch with enough in it.
@@ -166,6 +175,11 @@ inline fn Reader.add(edit self, line: Line) {
 }
 
 fn Reader.end_trip(edit self) {
+  if @debounce is some(seconds)
+      and debouncing.find_wavering(@batch.unfinished(), seconds.units) is some(from) {
+    fail Wavering { trip: @batch.earlier + @batch.trips() + 1, from }
+  }
+
   @ticks = 0
   @batch.end_trip()
 }

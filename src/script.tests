@@ -50,7 +50,9 @@ test "damaged input is read or refused" (position: u8, byte: u8) {
 fn plain_reading(text: [u8]) -> (Batch, Size, Problem?) {
   var reader = Reader()
   for line in text.split('\n') {
-    reader.add(parse_line(line)) catch problem { return (reader.batch, reader.lines, problem) }
+    reader.add(parse_line(line)) catch Problem(problem) {
+      return (reader.batch, reader.lines, problem)
+    }
   }
 
   reader.end_trip()
@@ -59,7 +61,7 @@ fn plain_reading(text: [u8]) -> (Batch, Size, Problem?) {
 
 fn quick_reading(text: [u8]) -> (Batch, Size, Problem?) {
   var reader = Reader()
-  reader.finish(text[reader.add_lines(text, _ => false)..]) catch problem {
+  reader.finish(text[reader.add_lines(text, _ => false)..]) catch Problem(problem) {
     return (reader.batch, reader.lines, problem)
   }
 
