@@ -74,6 +74,71 @@ test "lines may come in pieces, with a byte-order mark and CR LF" with scenarios
   })
 }
 
+test "a CR between two texts makes a bad line, whatever else is wrong with it" with scenarios {
+  stdout = """
+    The bowl holds 1,017.9 mL, 20 mm below its rim, and sloshes every 0.54 s.
+    The shaper sends 27.4% of a command now, 49.9% after 0.27 s, 22.7% after 0.54 s.
+    In the charts, █ is a wave near or over 20 mm, ! a spill and · an empty bowl.
+
+    """
+  input = each("# log\reast 1\rnorth 1\r", "east 1 # go\rnorth 1\r", "east\r1\n", "up 1 500\r#")
+  with_tool(() => {
+    expect run_command("drive", input: input) == CommandResult {
+      exit_code: 1,
+      stdout,
+      stderr: "soup: line 1: lines must end in LF or CR LF\n",
+    }
+  })
+}
+
+test "a line with a bare CR is refused after the trips before it" with scenarios {
+  stdout = """
+    The bowl holds 1,017.9 mL, 20 mm below its rim, and sloshes every 0.54 s.
+    The shaper sends 27.4% of a command now, 49.9% after 0.27 s, 22.7% after 0.54 s.
+    In the charts, █ is a wave near or over 20 mm, ! a spill and · an empty bowl.
+
+    Trip 1: both robots stop 0.10 m east and 0.00 m north
+              travel time       soup lost  slosh left
+      raw          1.00 s          0.0 mL     7.29 mm
+      shaped       1.54 s          0.0 mL     0.00 mm
+      raw    |▂▃▃▃▃▂▁▂▃▃▃▃▂▁▂▃▃▃▂▁▁▂▂▃▂▃▃▃▂▁▁▂▃▃▂▂▁▁▂▂▂▂▁ ▁▂▂▂▂▁▁▁▂▂▂▁▁▁▁▂▂▂▁ |
+      shaped | ▁▁▁▁▁  ▁▁▁▁              ▁▁▁▁▁  ▁▁▁▁                           |
+
+    """
+  with_tool(() => {
+    expect run_command("drive", input: "east 1 10\r\nserve\r\neast 1 # go\rnorth 1\r\n")
+      == CommandResult {
+        exit_code: 1,
+        stdout,
+        stderr: "soup: line 3: lines must end in LF or CR LF\n",
+      }
+  })
+}
+
+test "a CR with text on just one side of it is white space" with scenarios {
+  stdout = """
+    The tureen holds 3,716.6 mL, 30 mm below its rim, and sloshes every 0.61 s.
+    The shaper sends 27.4% of a command now, 49.9% after 0.31 s, 22.7% after 0.62 s.
+    In the charts, █ is a wave near or over 30 mm, ! a spill and · an empty bowl.
+
+    Trip 1: both robots stop 0.60 m east and 0.20 m north
+              travel time       soup lost  slosh left
+      raw          2.00 s      1,443.5 mL    87.68 mm
+      shaped       2.62 s          0.0 mL     0.03 mm
+      raw    |!!!!!█!!!█▇!!!█▆!!!!!!!!!!█!!!!█!!!!█!!!!██!!!██!!███████████|
+      shaped |▃▅▅▄▃▂▄▄▄▃      ▁▄▅▅▄▂▃▄▅▄▂      ▁▁▂▂▁ ▁▁▁▁                  |
+
+    In all: 1 trip, 339 ticks
+              travel time       soup lost clean trips
+      raw          2.00 s      1,443.5 mL           0
+      shaped       2.62 s          0.0 mL           1
+
+    """
+  byte_order_mark = each("", "\u{feff}\r")
+  input = "# log\r\neast 1 # go\r\r\n\rnorth 1 20\r"
+  expect_output("drive --bowl tureen", byte_order_mark + input, stdout)
+}
+
 test "trips are numbered in order across batches, and so are lines" with scenarios {
   with_tool(() => {
     result = run_command("drive", input: "wait 0\nserve\n".repeat(1100) + "oops")
