@@ -127,6 +127,39 @@ test "usual and other lines in any order" (picks: List<u8>) {
   expect_plain_reading(picks.flat_map(pick => [kinds[pick % 8]].repeat(pick / 8)).join("\n"))
 }
 
+const bad_ending = "lines must end in LF or CR LF"
+
+test "however a log's lines end, it's refused or none of its moves is lost" (
+  picks: List<(u8, u8)>,
+) {
+  kinds = ["east 0.1 45", "wait 2", "serve", "", "# a comment", "north 1 # go", "#", " \t"]
+  endings = ["\n", "\n", "\r\n", "\r\n", "\r", "\r\r\n", "\n\r", "\r \n"]
+  for count in 0..=picks.size {
+    lines = picks[..count].map(((kind, _)) => kinds[kind % 8])
+    log = picks[..count].map(((kind, ending)) => "{kinds[kind % 8]}{endings[ending % 8]}").join("")
+    (batch, _, problem) = quick_reading(padded(log))
+    if problem is some(refusal) {
+      expect "{refusal.message}" == bad_ending
+    } else {
+      expect batch == plain_reading(padded(lines.join("\n"))).0
+    }
+  }
+}
+
+fn has_text(part: [u8]) -> Bool { part.any(byte => not byte.is_space()) }
+
+test "a line is refused for its ending just when a CR has text on both sides" (picks: [u8; 4]) {
+  bytes: [u8; 8] = ['1', '#', 0xff, '\r', '\r', ' ', '\t', 0x0c]
+  line = concat([each("", "east 1 ", "serve"), picks.map(pick => bytes[pick % 8])])
+  var is_bad = false
+  for at, byte in line {
+    if byte == '\r' and has_text(line[..at]) and has_text(line[at..]) { is_bad = true }
+  }
+
+  (_, _, problem) = quick_reading(padded(line))
+  expect (problem is some(refusal) and "{refusal.message}" == bad_ending) == is_bad
+}
+
 test "a usual line can be the one that overflows the odometer" {
   text = padded("east 1172812400 120\n" + "east 1\n".repeat(5))
   (_, lines, problem) = quick_reading(text)
