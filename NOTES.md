@@ -25,6 +25,7 @@
 11. With `--debounce`, a twitch's heading and speed never affect either robot.
 12. A trip with no twitch gets the same answer with `--debounce` as without.
 13. In a reported trip, `--debounce` never replaces more than 1 s of my log at a stretch.
+14. No move is silently dropped because of how the log's lines end.
 
 ## Other rules
 - A robot takes up a new velocity at once, with no limit on its acceleration.
@@ -39,6 +40,9 @@
 - `drive` reports each trip as it ends, after waiting up to 5 ms for more from a pipe or a terminal.
   It skips a trip with no lines, and stops at the first bad line or failed read, after the trips
   before it and with no totals.
+- A line with text both before and after a CR gets `lines must end in LF or CR LF`, whatever else is
+  wrong with it. Comments are text. Spaces, tabs, form feeds, CRs and the log's byte-order mark
+  aren't.
 - A typed trip can last up to about 37 years, which is what the exact odometer holds at top speed.
   A speed limit may stretch it past that. A line has no longest size.
 - `tour` drives each leg at 25 to 90 cm/s, and waits up to half a second at each corner.

@@ -24,6 +24,7 @@ pub table Problem | message: LogLine {
   bad_speed       | "expected a whole speed from 1 to 120 cm/s"
   extra_words     | "there are too many words"
   too_long        | "the trip is too long for the odometer, which holds 37 years"
+  bare_return     | "lines must end in LF or CR LF"
 }
 
 // A trip that `--debounce` can't clean. Trips count from 1, and `from` is in ticks.
@@ -57,6 +58,19 @@ fn parse_line(line: [u8]) -> Line {
   claim every move: Move {
     if usual.is_usual_for(line, move) { succeeds and result == :move(move.command, move.ticks) }
   }
+
+  prove every move: Move {
+    if usual.is_usual_for(line, move) { not line.trim().has('\r') and line.trim() != "serve" }
+  } by {
+    usual.trims_to_a_move(line, move)
+  }
+
+  // A usual log only comes here for its `serve` lines, so those take a shortcut.
+  trimmed = line.trim()
+  if trimmed == "serve" { return :serve }
+
+  // What follows a CR was meant as another line, which a comment would hide.
+  if trimmed.has('\r') { fail Problem.bare_return }
 
   (code, _) = line.cut('#')
   text = code.utf8() else fail Problem.unknown_command

@@ -127,8 +127,6 @@ test "usual and other lines in any order" (picks: List<u8>) {
   expect_plain_reading(picks.flat_map(pick => [kinds[pick % 8]].repeat(pick / 8)).join("\n"))
 }
 
-const bad_ending = "lines must end in LF or CR LF"
-
 test "however a log's lines end, it's refused or none of its moves is lost" (
   picks: List<(u8, u8)>,
 ) {
@@ -138,11 +136,8 @@ test "however a log's lines end, it's refused or none of its moves is lost" (
     lines = picks[..count].map(((kind, _)) => kinds[kind % 8])
     log = picks[..count].map(((kind, ending)) => "{kinds[kind % 8]}{endings[ending % 8]}").join("")
     (batch, _, problem) = quick_reading(padded(log))
-    if problem is some(refusal) {
-      expect "{refusal.message}" == bad_ending
-    } else {
-      expect batch == plain_reading(padded(lines.join("\n"))).0
-    }
+    expect problem == Problem.bare_return
+      or (problem is none and batch == plain_reading(padded(lines.join("\n"))).0)
   }
 }
 
@@ -157,7 +152,7 @@ test "a line is refused for its ending just when a CR has text on both sides" (p
   }
 
   (_, _, problem) = quick_reading(padded(line))
-  expect (problem is some(refusal) and "{refusal.message}" == bad_ending) == is_bad
+  expect (problem == Problem.bare_return) == is_bad
 }
 
 test "a usual line can be the one that overflows the odometer" {

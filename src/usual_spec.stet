@@ -32,6 +32,14 @@ pub spec fn size_without_return(line: [u8]) -> Int {
   if line.size > 0 and line[line.size - 1] == '\r' { line.size - 1 } else { line.size }
 }
 
+// The full parser neither refuses a usual line for its carriage return, nor takes it for `serve`.
+pub proof fn trims_to_a_move(line: [u8], move: Move) {
+  require is_usual_for(line, move)
+  claim not line.trim().has('\r') and line.trim() != "serve"
+
+  prove every at in 0..line.size - 1 { line[at] != '\r' }
+}
+
 spec fn is_digit(byte: u8) -> Bool { '0' <= byte <= '9' }
 
 // A digit, which may have a point and one or two more after it.
