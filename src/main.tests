@@ -182,6 +182,30 @@ test "a bad line exits with 1, and a bad file or option with 2" with scenarios {
   })
 }
 
+// It has several batches of trips, and takes several reads.
+const long_log = "wait 0.01 # This comment only makes the file longer.\nserve\n".repeat(3000)
+
+const shrunk_message = "soup: \"log\": it got shorter while it was being read\n"
+
+// Returns once the first of the long log's trips have been reported.
+fn start_on_long_log() -> HostProcess {
+  scenarios.write_file("log", long_log)
+  process = start_command("drive log")
+  while not process.stdout().contains("Trip 1:") { expect process.wait_for_exit(10us) is none }
+  process
+}
+
+test "a file that's cut as it's read is said to be shorter, after its trips" with scenarios {
+  with_tool(() => {
+    process = start_on_long_log()
+    scenarios.write_file("log", long_log[..100])
+    expect process.wait_for_exit(1s) == 2 and process.stderr() == shrunk_message
+
+    trips = "wait 0.01\nserve\n".repeat(titles_in(process.stdout()).size)
+    expect process.stdout() == run_command("drive", input: trips + "oops").stdout
+  })
+}
+
 test "--print totals gives the same totals, and no trips" with scenarios {
   with_tool(() => {
     (_, totals) = run_command("drive moves").stdout.cut_text("In all")
