@@ -1,4 +1,6 @@
 // These tests run the real main on a simulated machine.
+import io
+import system { FsError }
 import tasks
 import extra/tui
 import server/scenarios { CommandResult, HostProcess, becomes_true, run_command, start_command }
@@ -203,6 +205,32 @@ test "a file that's cut as it's read is said to be shorter, after its trips" wit
 
     trips = "wait 0.01\nserve\n".repeat(titles_in(process.stdout()).size)
     expect process.stdout() == run_command("drive", input: trips + "oops").stdout
+  })
+}
+
+test "a log that's cut anywhere, at any time, is said to be shorter or was all read" (
+  cut: u16,
+  pause: u8,
+) with scenarios {
+  with_tool(() => {
+    process = start_on_long_log()
+    _ = tasks.sleep(10us * pause)
+    scenarios.write_file("log", long_log[..Int(cut) * long_log.size / 65_536])
+    ending = (process.wait_for_exit(1s), process.stderr())
+    is_whole = process.stdout().contains("In all: 3,000 trips")
+    expect ending == if is_whole { (some(0), Text("")) } else { (some(2), Text(shrunk_message)) }
+  })
+}
+
+test "a failed read of a log that's no shorter is given its own reason" with scenarios {
+  reason = each(FsError.busy, FsError.denied, FsError.other)
+  added = each("", "wait 1\n")
+  with_tool(() => {
+    process = start_on_long_log()
+    scenarios.write_file("log", long_log + added)
+    Disk.read_at_yielding.answer_next(:failed(reason))
+    expect process.wait_for_exit(1s) == 2
+    expect process.stderr() == "soup: {io.error("log", reason)}\n"
   })
 }
 
