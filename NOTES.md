@@ -40,6 +40,8 @@
 - `drive` reports each trip as it ends, after waiting up to 5 ms for more from a pipe or a terminal.
   It skips a trip with no lines, and stops at the first bad line or failed read, after the trips
   before it and with no totals.
+- A file that's found to have shrunk gets `it got shorter while it was being read`, and so does one
+  that standard input is redirected from. Any other failed read keeps its own reason.
 - A line with text both before and after a CR gets `lines must end in LF or CR LF`, whatever else is
   wrong with it. Comments are text. Spaces, tabs, form feeds, CRs and the log's byte-order mark
   aren't.

@@ -8,6 +8,12 @@ import ./shift { Detail }
 
 pub data BadLine { number: Int, problem: script.Problem }
 
+pub data Shrunk { name: Text }
+
+pub fn Shrunk.message(self) -> LogLine {
+  "{quoted_line(@name)}: it got shorter while it was being read"
+}
+
 // How long finished trips wait for more to come down a pipe, to fill their batch.
 const patience = 5ms
 
@@ -15,6 +21,8 @@ const byte_order_mark = "\u{feff}"
 
 pub type Intake {
   input: io.Reader,
+  // What `input` reads, unless that's a standard input that can only be read in order.
+  file: io.File?,
   detail: Detail,
   reader: script.Reader,
   // How much of the buffered input is known to have no line's end in it.
@@ -24,10 +32,13 @@ pub type Intake {
   failure: Failure? = none,
 }
 
-type Failure = bad_line(BadLine) | wavering(Wavering) | unreadable(io.Error)
+type Failure = bad_line(BadLine) | wavering(Wavering) | shrunk(Shrunk) | unreadable(io.Error)
 
-pub fn Intake.new(take input: io.Reader, detail: Detail, debounce: Debounce? = none) -> Intake {
-  Intake { input, detail, reader: script.Reader(debounce) }
+// Reads standard input if there's no path.
+pub fn Intake.new(path: Path?, detail: Detail, debounce: Debounce? = none) -> Intake {
+  file = if path is some(named) { some(io.open(named)) } else { io.open_stdin() }
+  input = file?.reader() else io.stdin()
+  Intake { input, file, detail, reader: script.Reader(debounce) }
 }
 
 // Returns none at the end of the input.
@@ -41,6 +52,7 @@ pub fn Intake.next(edit self) -> Batch? {
     match failure {
       :bad_line(bad) => fail bad
       :wavering(refused) => fail refused
+      :shrunk(log) => fail log
       :unreadable(error) => fail error
     }
   }
@@ -68,10 +80,19 @@ inline fn Intake.read_until(edit self, is_enough: fn(Batch) -> Bool) {
       @failure = match e {
         script.Problem(problem) => :bad_line(BadLine { number: @reader.lines + 1, problem })
         Wavering(refused) => :wavering(refused)
+        // A Reader gives the same reason for a file that has shrunk as for a slow disk.
+        io.Error(error) if error.reason is :busy and @has_shrunk() =>
+          :shrunk(Shrunk { name: error.path })
         io.Error(error) => :unreadable(error)
       }
     }
   }
+}
+
+// If the file can't even be measured, its failed read is the thing to report.
+fn Intake.has_shrunk(self) -> Bool {
+  size = @file?.size() catch _ { return false }
+  size is some(now) and @input.size() is some(at_first) and now < at_first
 }
 
 // Reads the buffered lines until the batch has enough, or else buffers more.

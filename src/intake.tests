@@ -27,7 +27,7 @@ FakePipe is Stdin {
 test "a busy pipe isn't taken for one that has ended" {
   arrivals = [Arrival { pause: 0s, bytes: copy "east 1\nserve\n".bytes }].list()
   with Stdin = FakePipe { arrivals, failure: :busy } {
-    var intake = Intake(io.stdin(), :trips)
+    var intake = Intake(none, :trips)
     expect intake.next()?.trips() == 1
     expect intake.next() fails io.Error { reason: :busy, .. }
   }
@@ -57,7 +57,7 @@ test "a pipe gives each trip that it finished, and then its end or its failure" 
 
   var ticks = List<Int>(), reported: FsError? = none
   with Stdin = FakePipe { arrivals, failure } {
-    var intake = Intake(io.stdin(), :trips)
+    var intake = Intake(none, :trips)
     {
       while intake.next() is some(batch) {
         ticks.extend(batch.all_moves().map(move => Int(move.ticks)))

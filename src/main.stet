@@ -8,7 +8,7 @@ import ./batch { Batch }
 import ./bowl { Bowl }
 import ./debouncing { Debounce }
 import ./game { Game }
-import ./intake { BadLine, Intake }
+import ./intake { BadLine, Intake, Shrunk }
 import ./report
 import ./script { Wavering }
 import ./shift { Detail, Shift }
@@ -66,7 +66,7 @@ type NoScreen { reason: LogLine }
 
 // Each trip is reported as soon as it's been typed.
 fn drive(setup: Setup, file: cli.File?, options: DriveOptions) {
-  intake = Intake(io.reader_or_stdin(file?.path()), options.print, options.debounce)
+  intake = Intake(file?.path(), options.print, options.debounce)
   shift = Shift { setup, detail: options.print, limit: options.limit, debounce: options.debounce }
   shift.begin()
   shift.run(intake, Intake.next)
@@ -114,6 +114,7 @@ fn main() -> u8 {
     return match e {
       BadLine(bad) => io.report(1, "soup: line {bad.number}: {bad.problem.message}")
       Wavering(refused) => io.report(1, "soup: trip {refused.trip}: {refused.message()}")
+      Shrunk(log) => io.report(2, "soup: {log.message()}")
       NoScreen(failure) => io.report(2, "soup: can't play: {failure.reason}")
       io.Error(reason) => io.report(2, "soup: {reason}")
     }
