@@ -1,3 +1,5 @@
+import arrays
+
 test "a drop of soup isn't reported as none" {
   expect [0, 1, 100, 101].map(n => milliliters(n)) == ["0.0 mL", "0.1 mL", "0.1 mL", "0.2 mL"]
   expect milliliters(1_234_500) == "1,234.5 mL"
@@ -15,4 +17,41 @@ test "a total that doesn't fit widens its column" {
       shaped 2027773.45 s     106,042.8 mL     128,782
 
     """
+}
+
+// A count that's as likely to have few digits as many.
+data Figure { bits: Size, shift: Int where 0 <= it <= 56 }
+
+fn tally_of(figures: [Figure; 3]) -> Tally {
+  [travel_ticks, lost, clean_trips] = arrays.map(figures, figure => figure.bits >> figure.shift)
+  Tally { travel_ticks, lost, clean_trips }
+}
+
+fn cells_of(tally: Tally) -> [Text; 3] {
+  [seconds(tally.travel_ticks), milliliters(tally.lost), tally.clean_trips.with_commas()]
+}
+
+test "totals of any size end under their headings, in columns no wider than they need" (
+  raw: [Figure; 3],
+  shaped: [Figure; 3],
+) {
+  totals = Totals { raw: tally_of(raw), shaped: tally_of(shaped) }
+  text = totals.describe()
+  [_, _, heading, raw_row, shaped_row] = text.lines() else panic("the table has three rows")
+
+  var start = "  shaped".size
+  for column, (title, usual_width) in [
+    ("travel time", 12),
+    ("soup lost", 15),
+    ("clean trips", 11),
+  ] {
+    (raw_cell, shaped_cell) = (cells_of(totals.raw)[column], cells_of(totals.shaped)[column])
+    end = start + 1 + max(usual_width, max(raw_cell.size, shaped_cell.size))
+    expect heading.slice(start, end)?.trim_start() == title
+    expect raw_row.slice(start, end)?.trim_start() == raw_cell
+    expect shaped_row.slice(start, end)?.trim_start() == shaped_cell
+    start = end
+  }
+
+  expect heading.size == start and raw_row.size == start and shaped_row.size == start
 }
