@@ -33,6 +33,7 @@
 - A spill lowers the soup, and changes neither the wave nor its period.
 - Travel time runs from the start of a trip to that robot's last stop, so a wait before a move
   counts and one at the end doesn't. "Slosh left" is the size of the wave at that stop.
+- A total that doesn't fit widens its column just enough, in the heading and both rows.
 - An empty bowl shows "no soup" and no waves. The CSV still gives its oscillator's height.
 - Soup lost is rounded up to 0.1 mL, so a spill never shows as none. A distance that's exactly
   between two centimeters may show as either.

@@ -38,8 +38,12 @@ pub fn describe_debounce(debounce: Debounce) -> Text {
   "Twitches under {debounce} s are ignored.\n"
 }
 
-pub fn row(name: Str, time: Str, lost: Str, last: Str) -> Text {
-  "  {name.pad_end(6)} {time.pad_start(12)} {lost.pad_start(15)} {last.pad_start(11)}\n"
+// How wide the columns of figures are.
+pub data Widths { time: Size = 12, lost: Size = 15, last: Size = 11 }
+
+pub fn row(name: Str, time: Str, lost: Str, last: Str, widths: Widths = Widths {}) -> Text {
+  "  {name.pad_end(6)} {time.pad_start(widths.time)} {lost.pad_start(widths.lost)} "
+    + "{last.pad_start(widths.last)}\n"
 }
 
 // One robot's results, added up over its trips.
@@ -57,8 +61,18 @@ fn Tally.add_all(edit self, more: Tally) {
   @clean_trips += more.clean_trips
 }
 
-fn Tally.row(self, name: Str) -> Text {
-  row(name, seconds(@travel_ticks), milliliters(@lost), @clean_trips.with_commas())
+fn Tally.figures(self) -> (Text, Text, Text) {
+  (seconds(@travel_ticks), milliliters(@lost), @clean_trips.with_commas())
+}
+
+fn Tally.row(self, name: Str, widths: Widths) -> Text {
+  (time, lost, last) = @figures()
+  row(name, time, lost, last, widths)
+}
+
+fn Widths.widened_for(self, tally: Tally) -> Widths {
+  (time, lost, last) = tally.figures()
+  Widths { time: max(@time, time.size), lost: max(@lost, lost.size), last: max(@last, last.size) }
 }
 
 pub data Totals { trips: Int = 0, ticks: Int = 0, raw: Tally = Tally {}, shaped: Tally = Tally {} }
@@ -80,8 +94,9 @@ pub fn Totals.add_all(edit self, more: Totals) {
 // Robots with their own limits don't share a count of ticks.
 pub fn Totals.describe(self, has_ticks: Bool = true) -> Text {
   ticks = if has_ticks { ", {@ticks.with_noun("tick")}" } else { "" }
+  widths = Widths {}.widened_for(@raw).widened_for(@shaped)
   "\nIn all: {@trips.with_noun("trip")}{ticks}\n"
-    + row("", "travel time", "soup lost", "clean trips")
-    + @raw.row("raw")
-    + @shaped.row("shaped")
+    + row("", "travel time", "soup lost", "clean trips", widths)
+    + @raw.row("raw", widths)
+    + @shaped.row("shaped", widths)
 }

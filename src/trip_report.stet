@@ -1,4 +1,4 @@
-// Writes the report on one trip. Its columns line up with those of the totals.
+// Writes the report on one trip. Its columns have the usual widths of the totals'.
 import ./best { Limits }
 import ./chart { Bars }
 import ./digits { Piece, digit_count, fixed_units, put_piece }

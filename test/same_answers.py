@@ -36,8 +36,8 @@ write_log("long", 2000)
 write_log("short", 50)
 
 RUNS = {
-    "tour --trips 200000 --print totals": "4deb786c196cff45",
-    "tour --trips 200000": "84e2a1817c129739",
+    "tour --trips 200000 --print totals": "d38efdc8f3e2f323",
+    "tour --trips 200000": "53f6773dceb0434c",
     "tour --trips 30000 --seed 2 --bowl cup --tuning 50": "f00fdb745d14c16e",
     "tour --trips 30000 --seed 3 --bowl tureen --tuning 200": "8f696093ca216b09",
     "tour --trips 1000 --print ticks": "895a7eeeed9c2b85",
