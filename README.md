@@ -167,6 +167,9 @@ These gaps apply throughout:
   split into lines.
 - A twitch's heading and speed change no cleaned tick, so long as the same ticks are still twitches.
   A twitch that's changed to match its neighbor joins that move, and may then count.
+- The search for over 1 s of twitches in a row finds the start of the first such stretch, and finds
+  nothing just when there's none. Then cleaning replaces no more than 1 s of the trip at a stretch.
+  That `drive` searches every trip, and refuses it if that finds anything, is only tested.
 
 **A convoy** keeps no velocities or positions. It gives each soup a *jolt* when its robot's velocity
 changes.
@@ -215,5 +218,6 @@ checked as a convoy is set up, and the tests try every bowl's scale and every tu
 - The wave follows the oscillator's equation, and nothing more could spill once a trip is over.
 - The shaped robot hits no table or wall in `play`, and neither robot does in `tour`.
 - Each trip in `play` has the bowl and the tuning that were chosen.
+- No move is lost to the way that a log's lines end, and a file that shrinks is said to be shorter.
 - Reading the other lines, the reports, the screen and the speed. A script also checks the CSV
   against a convolution of its own.

@@ -86,14 +86,47 @@ pub fn clean(moves: [Move], threshold: Threshold) -> List<Move> {
 // The tick at which the stick first begins to waver, if it ever does. Every move of a log goes
 // through this on one core, so it doesn't use `run_from`, whose loop the processor can't predict.
 pub fn find_wavering(moves: [Move], threshold: Threshold) -> Size? {
+  claim if result is some(first) { wavers_from(moves, threshold, first) }
+  claim every tick in 0..(result else duration(moves)) { not wavers_from(moves, threshold, tick) }
+
   // The ticks from `from` up to the start of the current run are all twitches.
   var now: Size = 0, from: Size = 0, run_start: Size = 0, command = motion.stop
-  for move in moves {
+  for index, move in moves {
+    invariant now == duration(moves[..index]) and from <= now
+    invariant is_run(moves, command, run_start, now) and (now == 0 or run_start < now)
+    invariant if now - run_start >= threshold { from == now } else { from <= run_start }
+    invariant run_start - from <= max_twitching
+    invariant every tick in from..run_start { is_twitch(moves, threshold, tick) }
+    invariant from == 0 or not is_twitch(moves, threshold, from - 1)
+    invariant every tick in 0..from { not wavers_from(moves, threshold, tick) }
+
+    prove every tick in now..now + move.ticks { command_at(moves, tick) == move.command } by {
+      course.during_move(moves, index, tick)
+    }
+
     if move.ticks == 0 { continue }
     if move.command != command { run_start = now }
     if run_start - from > max_twitching { return from }
     (command, now) = (move.command, now + move.ticks)
-    if now - run_start >= threshold { from = now }
+    if now - run_start >= threshold {
+      proof steady_run_ends_wavering(moves, threshold, command, run_start, now)
+      from = now
+    }
+  }
+
+  prove every tick in now..now + threshold + max_twitching + 1 {
+    command_at(moves, tick) == motion.stop
+  } by {
+    course.after_moves(moves, tick)
+  }
+
+  prove every tick in from..now {
+    if command == motion.stop or now - from <= max_twitching {
+      not wavers_from(moves, threshold, tick)
+    }
+  } by {
+    prove if command == motion.stop { not is_twitch(moves, threshold, max(tick, run_start)) }
+    prove not is_twitch(moves, threshold, now)
   }
 
   if command != motion.stop and now - from > max_twitching { from } else { none }

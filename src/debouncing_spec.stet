@@ -13,6 +13,11 @@ spec fn is_twitch(moves: [Move], threshold: Int, tick: Int) -> Bool {
   }
 }
 
+// Whether this tick begins more than a second of nothing but twitches.
+spec fn wavers_from(moves: [Move], threshold: Int, first: Int) -> Bool {
+  every tick in first..=first + motion.ticks_per_second { is_twitch(moves, threshold, tick) }
+}
+
 // The command of the latest tick so far that's no twitch, or a stop if there's none.
 spec fn steady_at(moves: [Move], threshold: Int, tick: Int) -> Command {
   if tick < 0 { return Command {} }
@@ -50,6 +55,23 @@ proof fn steady_run_is_kept(moves: [Move], threshold: Int, run: Run, from: Int) 
 
   prove every later in from..from + threshold { command_at(moves, later) == run.command } by {
     course.after_moves(moves, later)
+  }
+}
+
+// No wavering begins in a steady run, or in the second before it.
+proof fn steady_run_ends_wavering(
+  moves: [Move],
+  threshold: Int,
+  command: Command,
+  from: Int,
+  to: Int,
+) {
+  require is_run(moves, command, from, to), 1 <= threshold <= to - from
+  claim every tick in from..to { not is_twitch(moves, threshold, tick) }
+  claim every tick in from - motion.ticks_per_second..to {
+    not wavers_from(moves, threshold, tick)
+  } by {
+    prove not is_twitch(moves, threshold, max(tick, from))
   }
 }
 
@@ -120,6 +142,14 @@ pub proof fn invents_no_command(moves: [Move], threshold: Threshold, tick: Int) 
   }
 
   if tick >= 0 { invents_no_command(moves, threshold, tick - 1) }
+}
+
+// Unless the stick wavers, any stretch of over a second keeps a tick as it was typed.
+pub proof fn replaces_a_second_at_most(moves: [Move], threshold: Threshold, first: Size) {
+  require not wavers_from(moves, threshold, first)
+  claim any tick in first..=first + motion.ticks_per_second {
+    steady_at(moves, threshold, tick) == command_at(moves, tick)
+  }
 }
 
 // A trip with no twitch keeps every tick's command.
