@@ -1,10 +1,11 @@
 # Notes
 
 ## Open questions
-- Should `--debounce` judge each line by itself? That would break rule 10, and would wipe out a log
-  that has a line for each tick. So here lines in a row with the same heading and speed are one
-  move. It follows that a short line that matches its neighbor is part of that move, and no twitch
-  of its own.
+- Should a trip's own report widen its columns, as the totals do? Only the totals were asked for,
+  and every other answer was to stay. So a travel time of over 115 days still pushes its row right.
+- Should other line separators be refused, as a bare CR is? Only CR was asked for. So a form feed,
+  a vertical tab, U+0085 or U+2028 ends no line, and in a comment it hides what follows. Rule 14 is
+  taken to be about LF and CR.
 
 ## Rules that must always hold
 1. The shaped robot and the raw one come to rest at exactly the same spot.

@@ -80,6 +80,17 @@ stops as it does at a bad line, with nothing of that trip, no totals and exit co
 
     soup: trip 1: the joystick twitches for over 1 s, from 1.00 s into the trip
 
+## Limits
+- Lines in a row with one heading and speed are one move, so two short lines that match may be no
+  twitch.
+- `--debounce` doesn't suit a stick whose speed keeps changing, since each short-lived speed is a
+  twitch. It turns a short ramp into a step, which can spill more.
+- A spill leaves the wave alone, so "slosh left" can then be more than the dish could hold.
+- A clean trip is one that lost no soup, even if `play` was quit before serving.
+- Finish a log before `drive` reads it. Lines that are added, written over or cut short may go
+  unnoticed. If `drive` does find that the file got shorter, it says so after the trips that it has
+  read, and exits with 2.
+
 ## How it works
 The shaper (src/shaper.stet) is a ZVD shaper in integers, so nothing is rounded as it runs. A tick
 takes three multiplications for each axis, and one ring buffer of 512 bytes. The soup
