@@ -97,7 +97,8 @@ pub fn find_wavering(moves: [Move], threshold: Threshold) -> Size? {
     invariant if now - run_start >= threshold { from == now } else { from <= run_start }
     invariant run_start - from <= max_twitching
     invariant every tick in from..run_start { is_twitch(moves, threshold, tick) }
-    invariant from == 0 or not is_twitch(moves, threshold, from - 1)
+
+    // So a stretch that's found is the first.
     invariant every tick in 0..from { not wavers_from(moves, threshold, tick) }
 
     prove every tick in now..now + move.ticks { command_at(moves, tick) == move.command } by {

@@ -68,11 +68,7 @@ proof fn steady_run_ends_wavering(
 ) {
   require is_run(moves, command, from, to), 1 <= threshold <= to - from
   claim every tick in from..to { not is_twitch(moves, threshold, tick) }
-  claim every tick in from - motion.ticks_per_second..to {
-    not wavers_from(moves, threshold, tick)
-  } by {
-    prove not is_twitch(moves, threshold, max(tick, from))
-  }
+  claim every tick in from - motion.ticks_per_second..to { not wavers_from(moves, threshold, tick) }
 }
 
 // A run's ticks all have its command. Then comes the next Move's, or the stick is released.

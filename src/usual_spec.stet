@@ -36,8 +36,6 @@ pub spec fn size_without_return(line: [u8]) -> Int {
 pub proof fn trims_to_a_move(line: [u8], move: Move) {
   require is_usual_for(line, move)
   claim not line.trim().has('\r') and line.trim() != "serve"
-
-  prove every at in 0..line.size - 1 { line[at] != '\r' }
 }
 
 spec fn is_digit(byte: u8) -> Bool { '0' <= byte <= '9' }
