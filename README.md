@@ -44,8 +44,8 @@ In `play`, the arrows or `w a s d` steer, space stops, `+` and `-` set the speed
 drive both robots at once: `R` is raw, `S` is shaped, and `@` is both. Stop at the marked table to
 serve it. Try taking a corner at 100 cm/s, where even the shaped robot spills.
 
-`drive` reads a file or standard input, with one move on each line. A `#` begins a comment. Lines end
-in LF or CR LF, and one with text on both sides of a CR is a bad line.
+`drive` reads a file or standard input, with one move on each line. A `#` begins a comment. Lines
+end in LF or CR LF, and one with text on both sides of a CR is a bad line.
 
 | Line | Meaning |
 |-|-|

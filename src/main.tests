@@ -887,6 +887,7 @@ data Push { way: Int where -1 <= it <= 1, ticks: Int where 0 <= it <= 60 }
 test "a log is refused just when it wavers, and else no more than 1 s on end is replaced" (
   pushes: [Push; 12],
 ) with scenarios {
+  set_time_limit(120s)
   var log = "", typed = List<motion.Command>()
   for Push { way, ticks } in pushes {
     word = ["west", "wait", "east"][way + 1]

@@ -1,5 +1,3 @@
-import arrays
-
 test "a drop of soup isn't reported as none" {
   expect [0, 1, 100, 101].map(n => milliliters(n)) == ["0.0 mL", "0.1 mL", "0.1 mL", "0.2 mL"]
   expect milliliters(1_234_500) == "1,234.5 mL"
@@ -23,8 +21,8 @@ test "a total that doesn't fit widens its column" {
 data Figure { bits: Size, shift: Int where 0 <= it <= 56 }
 
 fn tally_of(figures: [Figure; 3]) -> Tally {
-  [travel_ticks, lost, clean_trips] = arrays.map(figures, figure => figure.bits >> figure.shift)
-  Tally { travel_ticks, lost, clean_trips }
+  counts = figures.map(figure => figure.bits >> figure.shift)
+  Tally { travel_ticks: counts[0], lost: counts[1], clean_trips: counts[2] }
 }
 
 fn cells_of(tally: Tally) -> [Text; 3] {
