@@ -85,7 +85,12 @@ stops as it does at a bad line, with nothing of that trip, no totals and exit co
   twitch.
 - `--debounce` doesn't suit a stick whose speed keeps changing, since each short-lived speed is a
   twitch. It turns a short ramp into a step, which can spill more.
-- A spill leaves the wave alone, so "slosh left" can then be more than the dish could hold.
+- A spill lowers the soup, but changes neither the wave nor its period. So "slosh left" can then be
+  more than the dish could hold.
+- Only the totals widen their columns, by just enough for a figure that doesn't fit. A trip of over
+  115 days pushes its own row to the right.
+- Only LF and CR LF end a line. A form feed or another separator ends none, so a comment runs on
+  past it.
 - A clean trip is one that lost no soup, even if `play` was quit before serving.
 - Finish a log before `drive` reads it. Lines that are added, written over or cut short may go
   unnoticed. If `drive` does find that the file got shorter, it says so after the trips that it has
