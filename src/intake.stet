@@ -3,8 +3,8 @@ import io
 import tasks
 import ./batch { Batch }
 import ./debouncing { Debounce }
+import ./detail { Detail }
 import ./script { Wavering }
-import ./shift { Detail }
 
 pub data BadLine { number: Int, problem: script.Problem }
 

@@ -7,11 +7,12 @@ import extra/term_ui as ui
 import ./batch { Batch }
 import ./bowl { Bowl }
 import ./debouncing { Debounce }
+import ./detail { Detail }
 import ./game { Game }
 import ./intake { BadLine, Intake, Shrunk }
 import ./report
 import ./script { Wavering }
-import ./shift { Detail, Shift }
+import ./shift { Shift }
 import ./slowing { Policy }
 import ./tour { Tour }
 import ./trip { Setup, Tuning }

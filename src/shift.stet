@@ -6,57 +6,27 @@ import ./best { Limits }
 import ./chart
 import ./course
 import ./debouncing { Debounce }
+import ./detail { Detail }
 import ./fleet
 import ./motion { Move, Position }
 import ./page { Page }
 import ./report { Totals }
 import ./slowing { Policy }
+import ./spare_pages { Pages, SparePages }
 import ./tick_rows { TickRows }
 import ./trip { Setup, Trip }
 import ./trip_report
 
-pub type Detail = trips | totals | ticks
-
-// Larger batches are quicker, and smaller ones take less memory.
-const batch_trips = 512
-const batch_moves = 1 << 16
-const batch_rows = 2048
-
-// A batch with more rows than this is printed as it runs, so that they needn't fit in memory.
-const max_held_rows = 1 << 14
-
-// Those rows are printed once there are this many bytes of them.
+// Rows that aren't held are printed once there are this many bytes of them.
 const page_size = 1 << 17
 
 // This is enough for most batches' text.
 const page_room = 400_000
 
-// About how many rows of CSV a batch makes. A trip goes on for a while after its moves.
-fn rows_in(batch: Batch) -> Int { batch.ticks + 100 * batch.trips() }
-
-// Whether a batch has enough work to hand to a core.
-pub fn Detail.is_full(self, batch: Batch) -> Bool {
-  batch.trips() >= batch_trips
-    or (batch.trips() > 0 and batch.move_count() >= batch_moves)
-    or (self is :ticks and rows_in(batch) >= batch_rows)
-}
-
 pub data Shift { setup: Setup, detail: Detail, limit: Policy? = none, debounce: Debounce? = none }
 
 // The CSV has no totals, so its work leaves them empty.
 type Work = done(Page, Totals) | too_long_to_hold(Batch)
-
-// Pages that have been printed are filled again, which saves clearing new memory.
-type SparePages { spare: List<Page> = [] }
-
-fn SparePages.lend(edit self) -> Page { @spare.pop() else Page() }
-
-fn SparePages.give_back(edit self, take page: Page) {
-  page.clear()
-  @spare.push(page)
-}
-
-locked port Pages = SparePages { lend, give_back }
 
 // Prints the heading, which comes before any input is read.
 pub fn Shift.begin(self) {
@@ -80,7 +50,7 @@ pub inline fn Shift.run<S: Owned, E: Copy>(
   next: concurrent fn(edit S) -> Batch? fails E | io.Error,
 ) {
   var feed = Feed { source }, totals = Totals {}
-  with Pages = SparePages {} {
+  with Pages = SparePages() {
     // Starting the other cores takes longer than a small batch does.
     while next(edit feed.source) is some(batch) {
       if @detail.is_full(batch) {
@@ -122,7 +92,7 @@ fn Shift.work_on(self, take given: Batch) -> Work {
   // Cleaning comes first, since slowing stretches a twitch, and can end a leg with a single tick.
   cleaned = if @debounce is some(seconds) { given.cleaned(seconds.units) } else { take given }
   batch = if @limit is some(:fixed(limit)) { cleaned.slowed(limit) } else { take cleaned }
-  if @detail is :ticks and rows_in(batch) > max_held_rows { return :too_long_to_hold(batch) }
+  if @detail.is_too_long_to_hold(batch) { return :too_long_to_hold(batch) }
   var page = Pages.lend()
   if @detail is not :totals and @detail.is_full(batch) { page.reserve(page_room) }
   if @detail is :ticks {
