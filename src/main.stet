@@ -10,9 +10,11 @@ import ./debouncing { Debounce }
 import ./detail { Detail }
 import ./game { Game }
 import ./intake { BadLine, Intake, Shrunk }
+import ./job { Job }
+import ./printout
 import ./report
 import ./script { Wavering }
-import ./shift { Shift }
+import ./shift
 import ./slowing { Policy }
 import ./tour { Tour }
 import ./trip { Setup, Tuning }
@@ -20,7 +22,7 @@ import ./trip_report
 import ./view
 
 // Reports are only written by the functions that have a claim about their figures.
-claim never uses trip_report.write except [Shift.write_reports, Shift.write_best_reports]
+claim never uses trip_report.write except [printout.write_reports, printout.write_best_reports]
 
 // A robot waiter carries soup with and without input shaping, and compares the spills.
 data Options {
@@ -68,15 +70,13 @@ type NoScreen { reason: LogLine }
 // Each trip is reported as soon as it's been typed.
 fn drive(setup: Setup, file: cli.File?, options: DriveOptions) {
   intake = Intake(file?.path(), options.print, options.debounce)
-  shift = Shift { setup, detail: options.print, limit: options.limit, debounce: options.debounce }
-  shift.begin()
-  shift.run(intake, Intake.next)
+  job = Job { setup, detail: options.print, limit: options.limit, debounce: options.debounce }
+  shift.run(job, intake, Intake.next)
 }
 
 fn serve_tables(setup: Setup, options: TourOptions) {
-  shift = Shift { setup, detail: options.print, limit: options.limit }
-  shift.begin()
-  shift.run(Orders { tour: Tour(options.seed) }, (edit orders) => orders.next(options))
+  job = Job { setup, detail: options.print, limit: options.limit }
+  shift.run(job, Orders { tour: Tour(options.seed) }, (edit orders) => orders.next(options))
 }
 
 type Orders { tour: Tour, batch: Batch = Batch() }
