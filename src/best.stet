@@ -78,7 +78,8 @@ pub spec fn Limits.lead_to(self, made: Outcome, setup: Setup, moves: [Move]) -> 
     )
 }
 
-// Each robot's score and bars are from the trip under its own limit, on one time scale.
+// Each robot's score and bars are from the trip under its own limit, on one time scale. The two
+// trips have no count of ticks in common, so that's left out.
 pub fn Limits.outcome(self, setup: Setup, moves: [Move], is_charted: Bool) -> Outcome {
   claim @lead_to(result, setup, moves)
 
@@ -87,8 +88,9 @@ pub fn Limits.outcome(self, setup: Setup, moves: [Move], is_charted: Bool) -> Ou
   raw = outcome.of_moves(setup, raw_moves, is_charted, longest)
   shaped = outcome.of_moves(setup, shaped_moves, is_charted, longest)
   Outcome {
-    ..raw,
-    ticks: max(raw.ticks, shaped.ticks),
+    position: raw.position,
+    raw: raw.raw,
+    raw_bars: raw.raw_bars,
     shaped: shaped.shaped,
     shaped_bars: shaped.shaped_bars,
   }

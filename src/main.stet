@@ -21,8 +21,8 @@ import ./trip { Setup, Tuning }
 import ./trip_report
 import ./view
 
-// Reports are only written by the functions that have a claim about their figures.
-claim never uses trip_report.write except [printout.write_reports, printout.write_best_reports]
+// Reports are only written by the function that has a claim about their figures.
+claim never uses trip_report.write except [printout.write_reports]
 
 // A robot waiter carries soup with and without input shaping, and compares the spills.
 data Options {

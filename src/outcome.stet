@@ -23,6 +23,7 @@ fn score_of(robot: Robot) -> Score {
 }
 
 pub data Outcome {
+  // Until the trip is over. This is 0 if each robot had its own limit.
   ticks: Size = 0,
   // Where both robots stop.
   position: Position = Position {},

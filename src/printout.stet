@@ -1,10 +1,7 @@
 // Writes the text of `drive` or `tour`: a heading, a part for each batch, and an ending.
 import ./batch { Batch }
-import ./best { Limits }
 import ./chart
-import ./course
-import ./fleet
-import ./job { Job }
+import ./job { Job, Results }
 import ./motion { Position }
 import ./page { Page }
 import ./report { Totals }
@@ -32,7 +29,7 @@ pub fn heading(job: Job) -> Text {
 // The CSV has none.
 pub fn ending(job: Job, totals: Totals) -> Text? {
   if job.detail is :ticks { return none }
-  totals.describe(has_ticks: job.limit is not some(:best))
+  totals.describe(has_ticks: not job.has_own_limits())
 }
 
 // Makes the trips of a prepared batch, and returns their totals. The CSV leaves those empty.
@@ -43,63 +40,23 @@ pub fn write_batch(job: Job, batch: Batch, edit page: Page) -> Totals {
     return Totals {}
   }
 
-  if job.limit is some(:best) {
-    write_best_reports(job, batch, edit page)
-  } else {
-    write_reports(job, batch, edit page)
-  }
+  write_reports(job, batch, edit page)
 }
 
 fn write_reports(job: Job, batch: Batch, edit page: Page) -> Totals {
-  // Each report is true to the trip whose number it has.
-  claim before trip_report.write(_, number, _, made, _) {
-    0 < number - batch.earlier <= batch.trips()
-      and made.is_true_to(
-        batch.moves_of(number - batch.earlier - 1),
-        job.setup.impulses(),
-        job.setup.bowl.serving(),
-      )
-  }
-
-  // That includes its spot, which `work_on`'s proof needs to have stated by itself.
-  claim before trip_report.write(_, number, _, made, _) {
-    0 < number - batch.earlier <= batch.trips()
-      and course.leads_to(batch.moves_of(number - batch.earlier - 1), made.position)
-  }
-
-  var totals = Totals {}
-  for index, made in fleet.outcomes(job.setup, batch, is_charted: job.detail is :trips) {
-    totals.add(made)
-    if job.detail is :trips {
-      trip_report.write(edit page, batch.earlier + index + 1, batch.route_of(index), made)
-    }
-  }
-
-  totals
-}
-
-fn write_best_reports(job: Job, batch: Batch, edit page: Page) -> Totals {
-  // Each report is true to the trip whose number it has, under the limits that it shows.
+  // Each report is true to the trip whose number it has, under any limits that it shows.
   claim before trip_report.write(_, number, _, made, shown) {
     0 < number - batch.earlier <= batch.trips()
-      and shown is some(limits)
-      and limits.lead_to(made, job.setup, batch.moves_of(number - batch.earlier - 1))
-  }
-
-  // That includes its spot, which `work_on`'s proof needs to have stated by itself.
-  claim before trip_report.write(_, number, _, made, _) {
-    0 < number - batch.earlier <= batch.trips()
-      and course.leads_to(batch.moves_of(number - batch.earlier - 1), made.position)
+      and job.is_true(batch.moves_of(number - batch.earlier - 1), made, shown)
   }
 
   var totals = Totals {}
-  for index in 0..batch.trips() {
-    moves = batch.moves_of(index)
-    limits = Limits(job.setup, moves)
-    made = limits.outcome(job.setup, moves, is_charted: job.detail is :trips)
+  Results { outcomes, limits } = job.make_trips(batch)
+  for trip, made in outcomes {
     totals.add(made)
     if job.detail is :trips {
-      trip_report.write(edit page, batch.earlier + index + 1, batch.route_of(index), made, limits)
+      number = batch.earlier + trip + 1
+      trip_report.write(edit page, number, batch.route_of(trip), made, limits.get(trip))
     }
   }
 
