@@ -9,14 +9,39 @@ import ./plain
 
 const two_trips = "east 3\nnorth 1.5 40\nserve\nwest 1 20\n"
 
+// The two lines that the output begins with, for each dish with a shaper that's tuned to it.
+const bowl_opening = """
+  The bowl holds 1,017.9 mL, 20 mm below its rim, and sloshes every 0.54 s.
+  The shaper sends 27.4% of a command now, 49.9% after 0.27 s, 22.7% after 0.54 s.
+  """
+
+const cup_opening = """
+  The cup holds 318.1 mL, 15 mm below its rim, and sloshes every 0.32 s.
+  The shaper sends 27.4% of a command now, 49.9% after 0.16 s, 22.7% after 0.32 s.
+  """
+
+const tureen_opening = """
+  The tureen holds 3,716.6 mL, 30 mm below its rim, and sloshes every 0.61 s.
+  The shaper sends 27.4% of a command now, 49.9% after 0.31 s, 22.7% after 0.62 s.
+  """
+
 fn with_tool(scene: fn()) {
   scenarios.run(main, autostart: false, files: [("moves", two_trips)], scene)
 }
 
+fn expect_output(arguments: Str, input: Str, stdout: Str) {
+  with_tool(() => {
+    expect run_command(arguments, input: input) == CommandResult { stdout }
+  })
+}
+
+fn titles_in(stdout: Str) -> List<Text> {
+  stdout.lines().filter(line => line.starts_with("Trip ")).map(line => Text(line))
+}
+
 test "drive reports each trip, and the totals" with scenarios {
   stdout = """
-    The bowl holds 1,017.9 mL, 20 mm below its rim, and sloshes every 0.54 s.
-    The shaper sends 27.4% of a command now, 49.9% after 0.27 s, 22.7% after 0.54 s.
+    {bowl_opening}
     In the charts, █ is a wave near or over 20 mm, ! a spill and · an empty bowl.
 
     Trip 1: both robots stop 1.80 m east and 0.60 m north
@@ -78,8 +103,7 @@ test "lines may come in pieces, with a byte-order mark and CR LF" with scenarios
 
 test "a CR between two texts makes a bad line, whatever else is wrong with it" with scenarios {
   stdout = """
-    The bowl holds 1,017.9 mL, 20 mm below its rim, and sloshes every 0.54 s.
-    The shaper sends 27.4% of a command now, 49.9% after 0.27 s, 22.7% after 0.54 s.
+    {bowl_opening}
     In the charts, █ is a wave near or over 20 mm, ! a spill and · an empty bowl.
 
     """
@@ -95,8 +119,7 @@ test "a CR between two texts makes a bad line, whatever else is wrong with it" w
 
 test "a line with a bare CR is refused after the trips before it" with scenarios {
   stdout = """
-    The bowl holds 1,017.9 mL, 20 mm below its rim, and sloshes every 0.54 s.
-    The shaper sends 27.4% of a command now, 49.9% after 0.27 s, 22.7% after 0.54 s.
+    {bowl_opening}
     In the charts, █ is a wave near or over 20 mm, ! a spill and · an empty bowl.
 
     Trip 1: both robots stop 0.10 m east and 0.00 m north
@@ -119,8 +142,7 @@ test "a line with a bare CR is refused after the trips before it" with scenarios
 
 test "a CR with text on just one side of it is white space" with scenarios {
   stdout = """
-    The tureen holds 3,716.6 mL, 30 mm below its rim, and sloshes every 0.61 s.
-    The shaper sends 27.4% of a command now, 49.9% after 0.31 s, 22.7% after 0.62 s.
+    {tureen_opening}
     In the charts, █ is a wave near or over 30 mm, ! a spill and · an empty bowl.
 
     Trip 1: both robots stop 0.60 m east and 0.20 m north
@@ -269,17 +291,10 @@ test "an empty bowl shows no slosh" with scenarios {
   })
 }
 
-fn expect_output(arguments: Str, input: Str, stdout: Str) {
-  with_tool(() => {
-    expect run_command(arguments, input: input) == CommandResult { stdout }
-  })
-}
-
 // The raw robot's 28th bar is for a wave of 20.6 mm, when the rim is 52.6 mm above the soup.
 test "the legend is still true after a spill" with scenarios {
   stdout = """
-    The bowl holds 1,017.9 mL, 20 mm below its rim, and sloshes every 0.54 s.
-    The shaper sends 27.4% of a command now, 49.9% after 0.27 s, 22.7% after 0.54 s.
+    {bowl_opening}
     In the charts, █ is a wave near or over 20 mm, ! a spill and · an empty bowl.
 
     Trip 1: both robots stop 12.00 m east and 0.00 m north
@@ -300,8 +315,7 @@ test "the legend is still true after a spill" with scenarios {
 
 test "--limit N reports the slowed trip" with scenarios {
   stdout = """
-    The bowl holds 1,017.9 mL, 20 mm below its rim, and sloshes every 0.54 s.
-    The shaper sends 27.4% of a command now, 49.9% after 0.27 s, 22.7% after 0.54 s.
+    {bowl_opening}
     The speed limit is 21 cm/s.
     In the charts, █ is a wave near or over 20 mm, ! a spill and · an empty bowl.
 
@@ -399,8 +413,7 @@ test "a leg ends with its trip, and a trip that takes no time is still reported"
 
 test "--limit best reports each robot under its own limit" with scenarios {
   stdout = """
-    The bowl holds 1,017.9 mL, 20 mm below its rim, and sloshes every 0.54 s.
-    The shaper sends 27.4% of a command now, 49.9% after 0.27 s, 22.7% after 0.54 s.
+    {bowl_opening}
     Each robot has its own best speed limit for each trip.
     In the charts, █ is a wave near or over 20 mm, ! a spill and · an empty bowl.
 
@@ -444,8 +457,7 @@ test "--limit best reports each robot under its own limit" with scenarios {
 
 test "--limit best shows the loss of a robot that spills at every limit" with scenarios {
   stdout = """
-    The cup holds 318.1 mL, 15 mm below its rim, and sloshes every 0.32 s.
-    The shaper sends 27.4% of a command now, 49.9% after 0.16 s, 22.7% after 0.32 s.
+    {cup_opening}
     Each robot has its own best speed limit for each trip.
     In the charts, █ is a wave near or over 15 mm, ! a spill and · an empty bowl.
 
@@ -484,8 +496,7 @@ test "--limit best uses the dish and the tuning, and can print just the totals" 
 
 test "--limit best on a tour" with scenarios {
   stdout = """
-    The bowl holds 1,017.9 mL, 20 mm below its rim, and sloshes every 0.54 s.
-    The shaper sends 27.4% of a command now, 49.9% after 0.27 s, 22.7% after 0.54 s.
+    {bowl_opening}
     Each robot has its own best speed limit for each trip.
     In the charts, █ is a wave near or over 20 mm, ! a spill and · an empty bowl.
 
@@ -543,10 +554,6 @@ test "--limit best can't print ticks" with scenarios {
   })
 }
 
-fn titles_in(stdout: Str) -> List<Text> {
-  stdout.lines().filter(line => line.starts_with("Trip ")).map(line => Text(line))
-}
-
 test "a tour visits the same tables and spots with any limit" with scenarios {
   limit = each("1", "33", "120", "best")
   with_tool(() => {
@@ -572,8 +579,7 @@ test "any other limit is a bad option, and play takes none" with scenarios {
 
 test "--debounce reports the cleaned trips" with scenarios {
   stdout = """
-    The bowl holds 1,017.9 mL, 20 mm below its rim, and sloshes every 0.54 s.
-    The shaper sends 27.4% of a command now, 49.9% after 0.27 s, 22.7% after 0.54 s.
+    {bowl_opening}
     Twitches under 0.05 s are ignored.
     In the charts, █ is a wave near or over 20 mm, ! a spill and · an empty bowl.
 
@@ -612,8 +618,7 @@ test "--debounce reports the cleaned trips" with scenarios {
 
 test "--debounce at a trip's start and end, and on a trip of nothing but twitches" with scenarios {
   stdout = """
-    The bowl holds 1,017.9 mL, 20 mm below its rim, and sloshes every 0.54 s.
-    The shaper sends 27.4% of a command now, 49.9% after 0.27 s, 22.7% after 0.54 s.
+    {bowl_opening}
     Twitches under 0.10 s are ignored.
     In the charts, █ is a wave near or over 20 mm, ! a spill and · an empty bowl.
 
@@ -784,8 +789,7 @@ const wavering_west = "west 0.02 40\nwest 0.02 41\n".repeat(250)
 
 test "--debounce refuses a wavering stick, even if the trip has nothing else" with scenarios {
   stdout = """
-    The bowl holds 1,017.9 mL, 20 mm below its rim, and sloshes every 0.54 s.
-    The shaper sends 27.4% of a command now, 49.9% after 0.27 s, 22.7% after 0.54 s.
+    {bowl_opening}
     Twitches under 0.05 s are ignored.
     In the charts, █ is a wave near or over 20 mm, ! a spill and · an empty bowl.
 
@@ -799,8 +803,7 @@ test "--debounce refuses a wavering stick, even if the trip has nothing else" wi
 
 test "--debounce takes twitches that last exactly 1 s in a row" with scenarios {
   stdout = """
-    The bowl holds 1,017.9 mL, 20 mm below its rim, and sloshes every 0.54 s.
-    The shaper sends 27.4% of a command now, 49.9% after 0.27 s, 22.7% after 0.54 s.
+    {bowl_opening}
     Twitches under 0.50 s are ignored.
     In the charts, █ is a wave near or over 20 mm, ! a spill and · an empty bowl.
 
@@ -832,8 +835,7 @@ test "--debounce takes twitches that last exactly 1 s in a row" with scenarios {
 
 test "a wavering trip is refused after those before it, with its time as typed" with scenarios {
   stdout = """
-    The cup holds 318.1 mL, 15 mm below its rim, and sloshes every 0.32 s.
-    The shaper sends 27.4% of a command now, 49.9% after 0.16 s, 22.7% after 0.32 s.
+    {cup_opening}
     The speed limit is 10 cm/s.
     Twitches under 0.50 s are ignored.
     In the charts, █ is a wave near or over 15 mm, ! a spill and · an empty bowl.
