@@ -1,8 +1,8 @@
-// These tests run the real main on a simulated machine.
+// These tests run the real main on a simulated machine. This file has the reports, the general
+// options and the shared helpers. Each other topic has a file whose name begins with main_.
 import io
 import system { FsError }
 import tasks
-import extra/tui
 import server/scenarios { CommandResult, HostProcess, becomes_true, run_command, start_command }
 import ./motion
 import ./plain
@@ -25,7 +25,7 @@ const tureen_opening = """
   The shaper sends 27.4% of a command now, 49.9% after 0.31 s, 22.7% after 0.62 s.
   """
 
-fn with_tool(scene: fn()) {
+pub fn with_tool(scene: fn()) {
   scenarios.run(main, autostart: false, files: [("moves", two_trips)], scene)
 }
 
@@ -942,45 +942,5 @@ test "any other --debounce is a bad option, and tour and play take none" with sc
       result = run_command(arguments, input: "east 1\n")
       expect result.exit_code == 2 and result.stdout == "" and result.stderr.contains("--debounce")
     }
-  })
-}
-
-fn screen(process: HostProcess) -> Text {
-  var pane = tui.Pane.new(80, 24, 0)
-  _ = pane.push(process.terminal_output().bytes)
-  pane.frame(0).text()
-}
-
-test "play drives the robots, and prints the totals on quitting" with scenarios {
-  with_tool(() => {
-    process = start_command("play", has_terminal: true)
-    expect becomes_true(1s, () => screen(process).contains("Drive up to table"))
-    process.type_text("d")
-
-    // The east wall is 10.75 s away, and the shaper adds a period.
-    _ = tasks.sleep(12s)
-    shown = screen(process)
-    expect shown.contains("raw     10.75 s") and shown.contains("shaped  11.29 s")
-    process.type_text("q")
-    expect process.wait_for_exit(1s) == 0
-    expect process.terminal_output().contains("In all: 1 trip")
-  })
-}
-
-test "play uses the bowl and the tuning that I chose" with scenarios {
-  with_tool(() => {
-    process = start_command("play --bowl cup --tuning 200", has_terminal: true)
-    expect becomes_true(1s, () => screen(process).contains("raw  318.1 mL left"))
-    process.type_text("d")
-    _ = tasks.sleep(12s)
-    shown = screen(process)
-    expect shown.contains("raw     10.75 s") and shown.contains("shaped  11.39 s")
-  })
-}
-
-test "play needs a terminal" with scenarios {
-  with_tool(() => {
-    result = run_command("play")
-    expect result.exit_code == 2 and result.stderr.starts_with("soup: can't play: ")
   })
 }
