@@ -1,6 +1,7 @@
 // These tests run the real main on a simulated machine. This file has the reports, the general
 // options and the shared helpers. Each other topic has a file whose name begins with main_.
 import server/scenarios { CommandResult, run_command }
+import ./motion { Heading }
 
 const two_trips = "east 3\nnorth 1.5 40\nserve\nwest 1 20\n"
 
@@ -105,6 +106,26 @@ test "--print totals gives the same totals, and no trips" with scenarios {
     brief = run_command("drive moves --print totals").stdout
     expect brief.cut_text("In all").1 == totals and not brief.contains("Trip")
   })
+}
+
+test "--print totals adds up more trips than one convoy takes" with scenarios {
+  stdout = """
+    {tureen_opening}
+
+    In all: 40 trips, 8,462 ticks
+              travel time       soup lost clean trips
+      raw         47.80 s     32,173.9 mL           6
+      shaped      72.60 s         78.2 mL          31
+
+    """
+  var input = ""
+  for trip in 0..40 {
+    (first, second) = (Heading.all[trip % 8], Heading.all[(3 * trip + 2) % 8])
+    input.add("{first.name} {F64(40 + trip) / 100.0} {3 * (trip + 1)}\nwait 0.1\n")
+    input.add("{second.name} 0.5 {5 + trip}\nserve\n")
+  }
+
+  expect_output("drive --bowl tureen --print totals", input, stdout)
 }
 
 test "--print ticks gives a row for each tick" with scenarios {

@@ -89,6 +89,35 @@ test "--limit N gives the slowed trip's ticks, with no line about the limit" wit
   expect_output("drive --bowl cup --print ticks --limit 30", input, stdout)
 }
 
+test "--limit N on a tour" with scenarios {
+  stdout = """
+    {cup_opening}
+    The speed limit is 25 cm/s.
+    In the charts, █ is a wave near or over 15 mm, ! a spill and · an empty bowl.
+
+    Trip 1, kitchen to table 5: both robots stop 2.70 m east and 1.20 m south
+              travel time       soup lost  slosh left
+      raw         16.02 s          2.6 mL    17.87 mm
+      shaped      16.34 s          0.0 mL     0.00 mm
+      raw    |!█▇▆▅▅▄▃▃▂▂▂▁▁▁▁▁▁▁▁                     !!!!█▇▆▅▄▄▃▃▂▂▂▁▁▁▁▁!!█▆▅▅|
+      shaped |▃▂                                       ▃▂▃▂                ▃▂    |
+
+    Trip 2, table 5 to table 6: both robots stop 2.10 m east and 0.00 m north
+              travel time       soup lost  slosh left
+      raw         18.24 s          8.8 mL    17.88 mm
+      shaped      18.56 s          0.0 mL     0.00 mm
+      raw    |!█▇▆▅▄▃▃▂▂▂▁▁▁▁▁!!!!▇▆▅▄▄▃▃▂▂▂▁▁▁▁▁▁         !!!█▇▆▅▄▄▃▃▂▂▂▁▁▁▅!█▆▅▅|
+      shaped |▃▁              ▄▃                           ▃▃▂              ▂▃    |
+
+    In all: 2 trips, 3,492 ticks
+              travel time       soup lost clean trips
+      raw         34.26 s         11.4 mL           0
+      shaped      34.90 s          0.0 mL           2
+
+    """
+  expect_output("tour --trips 2 --seed 7 --bowl cup --limit 25", "", stdout)
+}
+
 test "a leg ends with its trip, and a trip that takes no time is still reported" with scenarios {
   with_tool(() => {
     limited =

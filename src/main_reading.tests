@@ -156,3 +156,87 @@ test "a failed read of a log that's no shorter is given its own reason" with sce
     expect process.stderr() == "soup: {io.error("log", reason)}\n"
   })
 }
+
+test "a file with comments, tabs and an empty trip is read whole" with scenarios {
+  stdout = """
+    The bowl holds 1,017.9 mL, 20 mm below its rim, and sloshes every 0.54 s.
+    The shaper sends 27.4% of a command now, 49.9% after 0.41 s, 22.7% after 0.82 s.
+    In the charts, █ is a wave near or over 20 mm, ! a spill and · an empty bowl.
+
+    Trip 1: both robots stop 0.38 m east and 0.10 m south
+              travel time       soup lost  slosh left
+      raw          2.30 s        499.2 mL    77.50 mm
+      shaped       3.12 s         77.6 mL    35.38 mm
+      raw    |!!!█!!!▆!!!▄!!!▅!!!!!█!!!█!!██!!█!!!█!!!█!!!█!!!█!!██!!██!!|
+      shaped |▃▄▄▂▃▄▄!!▇▅▇▇▃▆▇▆▆!!▇▅▇▆!!!▅▇██▄▇!█▃▇█▇!!!!!!!▇!!!▇!!█▇!!▆█|
+
+    Trip 2: both robots stop 0.60 m west and 0.00 m north
+              travel time       soup lost  slosh left
+      raw          2.00 s         36.8 mL    33.37 mm
+      shaped       2.82 s          0.0 mL    15.23 mm
+      raw    |!!!▅!!▅█!▇▆█▇▃▇▇▄▆▆▅▄▆▆▃▅!!!!!!▆!!▅!!▇▇!█▄██▅▇▇▆▅▇▆▃▆▆▄▅▆▅▃▅▅|
+      shaped |▂▃▃▁▃▃▆▆▄▄▅▃▄▄▄▃▄▄▂▄▄▃▃▃▃▁ ▁▁▁▅▆▆▃▅▅▃▆▆▃▅▅▄▃▅▄▂▄▄▃▃▄▃▂▄▃▂▃▃▂▂|
+
+    In all: 2 trips, 762 ticks
+              travel time       soup lost clean trips
+      raw          4.30 s        536.0 mL           0
+      shaped       5.94 s         77.6 mL           1
+
+    """
+  log = "\u{feff}# lunch\nnortheast 1.2 45\nwait 0.3\nsouth\t0.8   # back\n\nserve\nserve\n"
+    + "west 2 30\nwait 1"
+  with_tool(() => {
+    scenarios.write_file("logs/lunch", log)
+    expect run_command("drive logs/lunch --tuning 150") == CommandResult { stdout }
+  })
+}
+
+test "only LF ends a comment, and no other separator does" with scenarios {
+  stdout = """
+    {bowl_opening}
+    In the charts, █ is a wave near or over 20 mm, ! a spill and · an empty bowl.
+
+    In all: 0 trips, 0 ticks
+              travel time       soup lost clean trips
+      raw          0.00 s          0.0 mL           0
+      shaped       0.00 s          0.0 mL           0
+
+    """
+  separator = each("\u{c}", "\u{b}", "\u{85}", "\u{2028}")
+  expect_output("drive", "# log{separator}east 1\nserve\n", stdout)
+}
+
+test "a bad line leaves out its own trip, the later ones and the totals" with scenarios {
+  stdout = """
+    {bowl_opening}
+    In the charts, █ is a wave near or over 20 mm, ! a spill and · an empty bowl.
+
+    Trip 1: both robots stop 0.20 m west and 0.00 m north
+              travel time       soup lost  slosh left
+      raw          1.00 s          0.0 mL    14.58 mm
+      shaped       1.54 s          0.0 mL     0.00 mm
+      raw    |▃▆▇▇▆▄▂▃▅▆▆▅▃▁▄▅▆▆▄▂▂▄▅▅▅▅▆▅▄▂▂▄▅▅▅▃▁▂▄▅▅▄▃▁▃▄▄▄▄▂▁▃▄▄▄▃▁▁▃▃▄▃▂▁|
+      shaped |▁▂▂▂▂▁ ▁▁▂▂▁▁            ▁▂▂▂▂▁ ▁▁▂▂▁▁                          |
+
+    """
+  stderr = "soup: line 5: expected a whole speed from 1 to 120 cm/s\n"
+  with_tool(() => {
+    expect run_command("drive", input: "west 1 20\nserve\nnorth 1\n\nnorth 1 121\nserve\neast 1\n")
+      == CommandResult { exit_code: 1, stdout, stderr }
+  })
+}
+
+test "the line that overflows the odometer is a bad line" with scenarios {
+  stderr = "soup: line 2: the trip is too long for the odometer, which holds 37 years\n"
+  with_tool(() => {
+    expect run_command("drive --print totals", input: "east 1172812402.96 120\nwait 0.01\n")
+      == CommandResult { exit_code: 1, stdout: "{bowl_opening}\n", stderr }
+  })
+}
+
+test "standard input doesn't stand in for a missing file" with scenarios {
+  with_tool(() => {
+    expect run_command("drive missing", input: "east 1\n")
+      == CommandResult { exit_code: 2, stderr: "soup: \"missing\": no such file or folder\n" }
+  })
+}

@@ -169,6 +169,38 @@ test "--debounce works with the other options, and its line follows the limit's"
   )
 }
 
+test "--limit best judges the cleaned trips" with scenarios {
+  stdout = """
+    {bowl_opening}
+    Each robot has its own best speed limit for each trip.
+    Twitches under 0.05 s are ignored.
+    In the charts, █ is a wave near or over 20 mm, ! a spill and · an empty bowl.
+
+    Trip 1: both robots stop 1.03 m east and 1.00 m north
+              travel time       soup lost  slosh left  speed limit
+      raw         12.69 s          0.0 mL    15.86 mm      16 cm/s
+      shaped       3.93 s          0.0 mL     0.00 mm      60 cm/s
+      raw    |▅▅▅▅▄▄▃▃▃▃▃▂▂▂▂▂▂▂▁▁▁▁▁▁▁▁▁▁▁▁▆▇▇▆▅▆▅▅▄▄▄▃▃▃▃▃▂▂▂▂▂▂▁▁▁▁▁▁▁▁▆▆▆▅▅▄▄▄|
+      shaped |▆▅▅     █▇▇     ▆▅▅                                                 |
+
+    Trip 2: both robots stop 0.00 m east and 0.16 m south
+              travel time       soup lost  slosh left  speed limit
+      raw          2.02 s          0.0 mL     8.21 mm         none
+      shaped       2.56 s          0.0 mL     0.00 mm         none
+      raw    |▂▃▃▂▁▂▂▂▁▁▂▂▂▁▂▂▂▁▁▂▂▁▁▁▂▂▁▁▂▂▁ ▁▂▃▃▃▁▃▃▃▂▂▃▃▂▁▂▂▂▁▁▂▂▂▁▂▂▂▁|
+      shaped | ▁▁▁ ▁▁▁                          ▁▁▁  ▁▁▁                  |
+
+    In all: 2 trips
+              travel time       soup lost clean trips
+      raw         14.71 s          0.0 mL           2
+      shaped       6.49 s          0.0 mL           2
+
+    """
+  input = "east 1 100\nwest 0.03 120\nnorth 0.5 100\nnorth 0.5 100\nserve\n"
+    + "south 1 8\nwait 0.02\nsouth 1 8\n"
+  expect_output("drive --debounce 0.05 --limit best", input, stdout)
+}
+
 // At 13 cm/s the twitch would last 0.28 s, and each leg ends with one slower tick.
 test "a limit neither saves a twitch nor makes one" with scenarios {
   expect_cleaned("east 2 15\nwest 0.03 120\neast 2 15\nnorth 1\n", "east 4.03 15\nnorth 1\n")
