@@ -1,6 +1,6 @@
 // Some consecutive trips, with their moves in one list. It's the work that a core is given.
 import ./course { destination }
-import ./debouncing { Threshold }
+import ./debouncing { Debounce }
 import ./motion { Move }
 import ./slowing { Limit }
 import ./tour { Route }
@@ -59,10 +59,10 @@ pub fn Batch.end_trip(edit self, route: Route? = none) {
 }
 
 // The same finished trips, with their twitches cleaned out.
-pub fn Batch.cleaned(self, threshold: Threshold) -> Batch {
+pub fn Batch.cleaned(self, debounce: Debounce) -> Batch {
   claim result.earlier == @earlier and result.trips() == @trips()
   claim every trip in 0..@trips() {
-    result.moves_of(trip) == debouncing.clean(@moves_of(trip), threshold)
+    result.moves_of(trip) == debouncing.clean(@moves_of(trip), debounce)
   }
 
   var cleaned = Batch { earlier: @earlier, routes: @routes, ticks: @ticks }
@@ -70,7 +70,7 @@ pub fn Batch.cleaned(self, threshold: Threshold) -> Batch {
   for trip in 0..@trips() {
     invariant cleaned.ends.size == trip and cleaned.start_of(trip) == cleaned.moves.size
 
-    cleaned.moves.extend(debouncing.clean(@moves_of(trip), threshold))
+    cleaned.moves.extend(debouncing.clean(@moves_of(trip), debounce))
     cleaned.ends.push(cleaned.moves.size)
   }
 

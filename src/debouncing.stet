@@ -1,18 +1,23 @@
-// Cleans a joystick's twitches out of a trip's moves, and keeps their time.
+// Cleans a joystick's twitches out of a trip's moves, and keeps their time. A trip with too many
+// of them in a row is refused.
 part debouncing_spec
 
 import ./course { command_at, duration }
-import ./motion { Command, Move }
-import ./script { Seconds }
+import ./motion { Command, Move, Seconds, ticks_per_second }
 
-// How many ticks a move or a wait has to last, to be no twitch.
-pub type Threshold = Int where 1 <= it <= motion.ticks_per_second
-
-// The same in seconds, as it's typed. Its units are ticks.
+// How long a move or a wait has to last, to be no twitch. Its units are ticks.
 pub type Debounce = Seconds where 0.01 <= it <= 1, "must be 0.01 to 1"
 
 // Nobody can tell what a stick meant if it twitches for more ticks in a row than this. It *wavers*.
-const max_twitching = motion.ticks_per_second
+const max_twitching = ticks_per_second
+
+// A trip that can't be cleaned. Trips count from 1, and `from` is in ticks.
+pub data Wavering { trip: Size, from: Size }
+
+pub fn Wavering.message(self) -> LogLine {
+  (limit, from) = (max_twitching / ticks_per_second, Seconds.units(@from))
+  "trip {@trip}: the joystick twitches for over {limit} s, from {from} s into the trip"
+}
 
 // An unbroken run of ticks with one command, however many Moves it was typed as.
 data Run {
@@ -40,7 +45,9 @@ fn run_from(moves: [Move], start: Size) -> Run {
 }
 
 // Through a twitch, the last command that wasn't one is held.
-pub fn clean(moves: [Move], threshold: Threshold) -> List<Move> {
+pub fn clean(moves: [Move], debounce: Debounce) -> List<Move> {
+  spec threshold = debounce.units
+
   // The trip takes as long, and each tick has the latest command that's no twitch's.
   claim duration(result) == duration(moves)
   claim every tick in 0..duration(moves) {
@@ -66,7 +73,7 @@ pub fn clean(moves: [Move], threshold: Threshold) -> List<Move> {
     spec so_far = cleaned
 
     is_last_wait = run.command == motion.stop and run.end == moves.size
-    if run.ticks < threshold and not is_last_wait {
+    if run.ticks < debounce.units and not is_last_wait {
       cleaned.push(Move { command: held, ticks: u32(run.ticks) })
       proof short_run_is_ignored(moves, threshold, run, now, now + run.ticks - 1)
     } else {
@@ -83,9 +90,16 @@ pub fn clean(moves: [Move], threshold: Threshold) -> List<Move> {
   cleaned
 }
 
+// Call this on each trip before it's cleaned.
+pub fn refuse_wavering(moves: [Move], debounce: Debounce, trip: Size) {
+  if find_wavering(moves, debounce) is some(from) { fail Wavering { trip, from } }
+}
+
 // The tick at which the stick first begins to waver, if it ever does. Every move of a log goes
 // through this on one core, so it doesn't use `run_from`, whose loop the processor can't predict.
-pub fn find_wavering(moves: [Move], threshold: Threshold) -> Size? {
+fn find_wavering(moves: [Move], debounce: Debounce) -> Size? {
+  spec threshold = debounce.units
+
   claim if result is some(first) { wavers_from(moves, threshold, first) }
   claim every tick in 0..(result else duration(moves)) { not wavers_from(moves, threshold, tick) }
 
@@ -109,7 +123,7 @@ pub fn find_wavering(moves: [Move], threshold: Threshold) -> Size? {
     if move.command != command { run_start = now }
     if run_start - from > max_twitching { return from }
     (command, now) = (move.command, now + move.ticks)
-    if now - run_start >= threshold {
+    if now - run_start >= debounce.units {
       proof steady_run_ends_wavering(moves, threshold, command, run_start, now)
       from = now
     }

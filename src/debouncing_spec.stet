@@ -1,5 +1,6 @@
 // The terms of the claims about twitches, and the lemmas that prove them. None of this is compiled.
 // The terms go by each tick's command, and never by how the ticks are cut into Moves.
+// A `threshold` is how many ticks the debounce lasts.
 part of debouncing
 
 // Whether the stick is elsewhere on both sides of this tick, with fewer than `threshold` ticks in
@@ -131,7 +132,7 @@ proof fn adds_a_run(shorter: [Move], longer: [Move], command: Command) {
 }
 
 // A robot is never sent a way, or at a speed, that the driver hasn't already meant.
-pub proof fn invents_no_command(moves: [Move], threshold: Threshold, tick: Int) {
+pub proof fn invents_no_command(moves: [Move], threshold: Int, tick: Int) {
   claim steady_at(moves, threshold, tick) == Command {} or any meant in 0..=tick {
     not is_twitch(moves, threshold, meant)
       and command_at(moves, meant) == steady_at(moves, threshold, tick)
@@ -141,7 +142,7 @@ pub proof fn invents_no_command(moves: [Move], threshold: Threshold, tick: Int) 
 }
 
 // Unless the stick wavers, any stretch of over a second keeps a tick as it was typed.
-pub proof fn replaces_a_second_at_most(moves: [Move], threshold: Threshold, first: Size) {
+pub proof fn replaces_a_second_at_most(moves: [Move], threshold: Int, first: Size) {
   require not wavers_from(moves, threshold, first)
   claim any tick in first..=first + motion.ticks_per_second {
     steady_at(moves, threshold, tick) == command_at(moves, tick)
@@ -149,14 +150,14 @@ pub proof fn replaces_a_second_at_most(moves: [Move], threshold: Threshold, firs
 }
 
 // A trip with no twitch keeps every tick's command.
-pub proof fn keeps_a_steady_trip(moves: [Move], threshold: Threshold, tick: Int) {
+pub proof fn keeps_a_steady_trip(moves: [Move], threshold: Int, tick: Int) {
   require every other in 0..duration(moves) { not is_twitch(moves, threshold, other) }
   require 0 <= tick < duration(moves)
   claim steady_at(moves, threshold, tick) == command_at(moves, tick)
 }
 
 // Two trips that only differ in their twitches' headings and speeds are cleaned to the same ticks.
-pub proof fn twitches_have_no_say(one: [Move], other: [Move], threshold: Threshold, tick: Int) {
+pub proof fn twitches_have_no_say(one: [Move], other: [Move], threshold: Int, tick: Int) {
   require 0 <= tick < duration(one), duration(one) == duration(other)
   require every at in 0..duration(one) {
     is_twitch(one, threshold, at) == is_twitch(other, threshold, at)
@@ -169,7 +170,7 @@ pub proof fn twitches_have_no_say(one: [Move], other: [Move], threshold: Thresho
 }
 
 // So are two that only differ in how their moves are split.
-pub proof fn splitting_has_no_say(one: [Move], other: [Move], threshold: Threshold, tick: Int) {
+pub proof fn splitting_has_no_say(one: [Move], other: [Move], threshold: Int, tick: Int) {
   require 0 <= tick < duration(one), duration(one) == duration(other)
   require every at in 0..duration(one) { command_at(one, at) == command_at(other, at) }
   claim steady_at(one, threshold, tick) == steady_at(other, threshold, tick)

@@ -2,9 +2,9 @@
 import io
 import tasks
 import ./batch { Batch }
-import ./debouncing { Debounce }
+import ./debouncing { Debounce, Wavering }
 import ./detail { Detail }
-import ./script { Wavering }
+import ./script
 
 pub data BadLine { number: Int, problem: script.Problem }
 

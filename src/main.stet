@@ -6,14 +6,13 @@ import terminal
 import extra/term_ui as ui
 import ./batch { Batch }
 import ./bowl { Bowl }
-import ./debouncing { Debounce }
+import ./debouncing { Debounce, Wavering }
 import ./detail { Detail }
 import ./game { Game }
 import ./intake { BadLine, Intake, Shrunk }
 import ./job { Job }
 import ./printout
 import ./report
-import ./script { Wavering }
 import ./shift
 import ./slowing { Policy }
 import ./tour { Tour }
@@ -114,7 +113,7 @@ fn main() -> u8 {
   } catch e {
     return match e {
       BadLine(bad) => io.report(1, "soup: line {bad.number}: {bad.problem.message}")
-      Wavering(refused) => io.report(1, "soup: trip {refused.trip}: {refused.message()}")
+      Wavering(refused) => io.report(1, "soup: {refused.message()}")
       Shrunk(log) => io.report(2, "soup: {log.message()}")
       NoScreen(failure) => io.report(2, "soup: can't play: {failure.reason}")
       io.Error(reason) => io.report(2, "soup: {reason}")

@@ -2,6 +2,11 @@
 
 pub const ticks_per_second = 100
 
+// A time as it's typed. Its units are hundredths of a second, which are ticks.
+pub type Seconds = Decimal(2)
+
+claim ticks_per_second == 100
+
 // In mm/s.
 pub const top_speed = 1200
 

@@ -7,16 +7,11 @@
 // `serve` ends a trip, and so does the end of the input. A # begins a comment.
 import ./batch { Batch }
 import ./debouncing { Debounce }
-import ./motion { Command, Heading, Move, Speed, fine, ticks_per_second, top_speed }
+import ./motion { Command, Heading, Move, Seconds, Speed, fine, top_speed }
 import ./usual { Block }
 
 // A trip that's any longer, at top speed, would overflow a Position. This is about 37 years.
 const max_trip_ticks = Int.max_value() / (top_speed * fine)
-
-// A hundredth of a second is a tick.
-pub type Seconds = Decimal(2)
-
-claim ticks_per_second == 100
 
 pub table Problem | message: LogLine {
   unknown_command | "expected a heading such as north or southwest, or wait, or serve"
@@ -25,13 +20,6 @@ pub table Problem | message: LogLine {
   extra_words     | "there are too many words"
   too_long        | "the trip is too long for the odometer, which holds 37 years"
   bare_return     | "lines must end in LF or CR LF"
-}
-
-// A trip that `--debounce` can't clean. Trips count from 1, and `from` is in ticks.
-pub data Wavering { trip: Size, from: Size }
-
-pub fn Wavering.message(self) -> LogLine {
-  "the joystick twitches for over 1 s, from {Seconds.units(@from)} s into the trip"
 }
 
 type Line = blank | move(Command, ticks: Size) | serve
@@ -189,9 +177,8 @@ inline fn Reader.add(edit self, line: Line) {
 }
 
 fn Reader.end_trip(edit self) {
-  if @debounce is some(seconds)
-      and debouncing.find_wavering(@batch.unfinished(), seconds.units) is some(from) {
-    fail Wavering { trip: @batch.earlier + @batch.trips() + 1, from }
+  if @debounce is some(debounce) {
+    debouncing.refuse_wavering(@batch.unfinished(), debounce, @batch.earlier + @batch.trips() + 1)
   }
 
   @ticks = 0
