@@ -1,8 +1,5 @@
 // Some consecutive trips, with their moves in one list. It's the work that a core is given.
-import ./course { destination }
-import ./debouncing { Debounce }
 import ./motion { Move }
-import ./slowing { Limit }
 import ./tour { Route }
 
 // One huge trip doesn't make the next batch set aside room for more moves than this.
@@ -58,53 +55,25 @@ pub fn Batch.end_trip(edit self, route: Route? = none) {
   if route is some(known) { @routes.push(known) }
 }
 
-// The same finished trips, with their twitches cleaned out.
-pub fn Batch.cleaned(self, debounce: Debounce) -> Batch {
+// The same finished trips, each with the moves that `rewrite` makes of its own. A trip that's left
+// with no moves still counts.
+pub fn Batch.rewritten(self, rewrite: fn([Move]) -> List<Move>) -> Batch {
   claim result.earlier == @earlier and result.trips() == @trips()
   claim every trip in 0..@trips() {
-    result.moves_of(trip) == debouncing.clean(@moves_of(trip), debounce)
+    result.moves_of(trip) == rewrite(@moves_of(trip)) and result.route_of(trip) == @route_of(trip)
   }
 
-  var cleaned = Batch { earlier: @earlier, routes: @routes, ticks: @ticks }
-  cleaned.moves.reserve_exact(@moves.size)
+  var made = Batch { earlier: @earlier, routes: @routes }
+  made.moves.reserve_exact(@moves.size)
   for trip in 0..@trips() {
-    invariant cleaned.ends.size == trip and cleaned.start_of(trip) == cleaned.moves.size
+    invariant made.ends.size == trip and made.start_of(trip) == made.moves.size
 
-    cleaned.moves.extend(debouncing.clean(@moves_of(trip), debounce))
-    cleaned.ends.push(cleaned.moves.size)
+    made.moves.extend(rewrite(@moves_of(trip)))
+    made.ends.push(made.moves.size)
   }
 
-  cleaned
-}
-
-// The same finished trips, under a speed limit. One that takes no time is left with no moves.
-pub fn Batch.slowed(self, limit: Limit) -> Batch {
-  claim result.earlier == @earlier and result.trips() == @trips()
-  claim every trip in 0..@trips() {
-    result.moves_of(trip) == slowing.slow(@moves_of(trip), limit)
-      and result.route_of(trip) == @route_of(trip)
-  }
-
-  // So each leads to the same spot.
-  claim every trip in 0..@trips() {
-    destination(result.moves_of(trip), :east) == destination(@moves_of(trip), :east)
-      and destination(result.moves_of(trip), :north) == destination(@moves_of(trip), :north)
-  }
-
-  var slowed = Batch { earlier: @earlier, routes: @routes }
-  for trip in 0..@trips() {
-    invariant slowed.ends.size == trip and slowed.start_of(trip) == slowed.moves.size
-    invariant every done in 0..trip {
-      destination(slowed.moves_of(done), :east) == destination(@moves_of(done), :east)
-        and destination(slowed.moves_of(done), :north) == destination(@moves_of(done), :north)
-    }
-
-    slowed.moves.extend(slowing.slow(@moves_of(trip), limit))
-    slowed.ends.push(slowed.moves.size)
-  }
-
-  slowed.ticks = motion.ticks_in(slowed.moves)
-  slowed
+  made.ticks = motion.ticks_in(made.moves)
+  made
 }
 
 // Takes out the finished trips, if there are any.

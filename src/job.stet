@@ -1,13 +1,13 @@
 // What `drive` or `tour` was asked to do with each trip, and what comes of it.
 import ./batch { Batch }
 import ./best { Limits }
-import ./course
-import ./debouncing { Debounce }
+import ./course { destination }
+import ./debouncing { Debounce, clean }
 import ./detail { Detail }
 import ./fleet
-import ./motion { Move, Position }
+import ./motion { Move }
 import ./outcome { Outcome }
-import ./slowing { Policy }
+import ./slowing { Policy, slow }
 import ./trip { Setup }
 
 pub data Job { setup: Setup, detail: Detail, limit: Policy? = none, debounce: Debounce? = none }
@@ -15,17 +15,39 @@ pub data Job { setup: Setup, detail: Detail, limit: Policy? = none, debounce: De
 // Whether each robot gets its own best limit, so that the two make different trips.
 pub fn Job.has_own_limits(self) -> Bool { @limit is some(:best) }
 
-// Whether a trip with these moves should end at this spot. No limit has a say in that.
-pub spec fn Job.leads_to(self, moves: [Move], spot: Position) -> Bool {
-  debounce = @debounce else return course.leads_to(moves, spot)
-  course.leads_to(debouncing.clean(moves, debounce), spot)
+// A trip's moves as the debounce leaves them, and then as a fixed limit does too.
+pub spec fn Job.cleaned(self, moves: [Move]) -> List<Move> {
+  if @debounce is some(debounce) { clean(moves, debounce) } else { moves.list() }
+}
+
+spec fn Job.prepared(self, moves: [Move]) -> List<Move> {
+  if @limit is some(:fixed(limit)) { slow(@cleaned(moves), limit) } else { @cleaned(moves) }
 }
 
 // Rewrites the trips' moves as both robots are to get them. Cleaning comes first, since slowing
 // lengthens a twitch, and can end a leg with a single tick.
 pub fn Job.prepare(self, take given: Batch) -> Batch {
-  cleaned = if @debounce is some(debounce) { given.cleaned(debounce) } else { take given }
-  if @limit is some(:fixed(limit)) { cleaned.slowed(limit) } else { take cleaned }
+  claim result.earlier == (old given).earlier and result.trips() == (old given).trips()
+  claim every trip in 0..result.trips() {
+    result.moves_of(trip) == @prepared((old given).moves_of(trip))
+      and result.route_of(trip) == (old given).route_of(trip)
+  }
+
+  // So each leads to the same spot as it would with no limit.
+  claim every trip in 0..result.trips() {
+    spec cleaned = @cleaned((old given).moves_of(trip))
+    destination(result.moves_of(trip), :east) == destination(cleaned, :east)
+      and destination(result.moves_of(trip), :north) == destination(cleaned, :north)
+  }
+
+  debounced = if @debounce is some(debounce) {
+    given.rewritten(moves => clean(moves, debounce))
+  } else {
+    take given
+  }
+
+  some(:fixed(limit)) = @limit else return debounced
+  debounced.rewritten(moves => slow(moves, limit))
 }
 
 // Each list has an item for each trip, but `limits` is empty unless the robots have their own.

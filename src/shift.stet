@@ -2,6 +2,7 @@
 import cores
 import io
 import ./batch { Batch }
+import ./course
 import ./job { Job }
 import ./page { Page }
 import ./printout
@@ -54,7 +55,10 @@ fn work_on(job: Job, take given: Batch) -> Work {
   // those are the cleaned moves.
   claim before trip_report.write(_, number, _, made, _) {
     0 < number - (old given).earlier <= (old given).trips()
-      and job.leads_to((old given).moves_of(number - (old given).earlier - 1), made.position)
+      and course.leads_to(
+        job.cleaned((old given).moves_of(number - (old given).earlier - 1)),
+        made.position,
+      )
   }
 
   batch = job.prepare(given)
