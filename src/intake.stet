@@ -4,15 +4,8 @@ import tasks
 import ./batch { Batch }
 import ./debouncing { Debounce, Wavering }
 import ./detail { Detail }
+import ./failure { Failure }
 import ./script
-
-pub data BadLine { number: Int, problem: script.Problem }
-
-pub data Shrunk { name: Text }
-
-pub fn Shrunk.message(self) -> LogLine {
-  "{quoted_line(@name)}: it got shorter while it was being read"
-}
 
 // How long finished trips wait for more to come down a pipe, to fill their batch.
 const patience = 5ms
@@ -32,8 +25,6 @@ pub type Intake {
   failure: Failure? = none,
 }
 
-type Failure = bad_line(BadLine) | wavering(Wavering) | shrunk(Shrunk) | unreadable(io.Error)
-
 // Reads standard input if there's no path.
 pub fn Intake.new(path: Path?, detail: Detail, debounce: Debounce? = none) -> Intake {
   file = if path is some(named) { some(io.open(named)) } else { io.open_stdin() }
@@ -46,47 +37,48 @@ pub fn Intake.next(edit self) -> Batch? {
   // Input that's cut short never passes for the whole of it.
   claim if succeeds and result is none { @has_ended }
 
-  @read_until(batch => batch.trips() > 0)
-  if @reader.batch.trips() == 0 {
-    failure = @failure else return none
-    match failure {
-      :bad_line(bad) => fail bad
-      :wavering(refused) => fail refused
-      :shrunk(log) => fail log
-      :unreadable(error) => fail error
-    }
-  }
-
-  if @input.size() is not none {
-    @fill_batch()
-  } else {
-    tasks.limit_waits(patience, () => @fill_batch())
-
-    // That's how the wait runs out. If the input itself is busy, the next read will say so again.
-    if @failure is some(:unreadable(io.Error { reason: :busy | :canceled, .. })) { @failure = none }
-  }
-
-  @reader.take_trips() else panic("the batch has a trip")
+  if @failure is none { @fill_batch() }
+  if @reader.take_trips() is some(batch) { return batch }
+  if @failure is some(failure) { fail failure }
+  none
 }
 
+// Everything that can be wrong with a log gets its message and its exit code here.
 fn Intake.fill_batch(edit self) {
+  claim @reader.batch.trips() > 0 or @has_ended or @failure is not none
+
+  {
+    @read_until(batch => batch.trips() > 0)
+    if @input.size() is none { @wait_for_more() } else { @read_until_full() }
+  } catch e {
+    @failure = match e {
+      script.Problem(problem) => Failure.refused("line {@reader.lines + 1}: {problem.message}")
+      Wavering(trip) => Failure.refused(trip.message())
+      // A Reader gives the same reason for a file that has shrunk as for a slow disk.
+      io.Error(error) if error.reason is :busy and @has_shrunk() =>
+        Failure.unusable("{quoted_line(error.path)}: it got shorter while it was being read")
+      io.Error(error) => Failure.unusable("{error}")
+    }
+  }
+}
+
+// A pipe or a terminal only gets a moment to fill the batch.
+fn Intake.wait_for_more(edit self) {
+  tasks.limit_waits(patience, () => @read_until_full()) catch io.Error(error) {
+    // These are how the wait runs out. If the input itself is busy, the next read will say so.
+    if error.reason is not :busy | :canceled { fail error }
+  }
+}
+
+fn Intake.read_until_full(edit self) {
+  claim @reader.batch.trips() >= old @reader.batch.trips()
+
   detail = @detail
   @read_until(batch => detail.is_full(batch))
 }
 
 inline fn Intake.read_until(edit self, is_enough: fn(Batch) -> Bool) {
-  while not @has_ended and @failure is none and not is_enough(@reader.batch) {
-    @read_some(is_enough) catch e {
-      @failure = match e {
-        script.Problem(problem) => :bad_line(BadLine { number: @reader.lines + 1, problem })
-        Wavering(refused) => :wavering(refused)
-        // A Reader gives the same reason for a file that has shrunk as for a slow disk.
-        io.Error(error) if error.reason is :busy and @has_shrunk() =>
-          :shrunk(Shrunk { name: error.path })
-        io.Error(error) => :unreadable(error)
-      }
-    }
-  }
+  while not @has_ended and not is_enough(@reader.batch) { @read_some(is_enough) }
 }
 
 // If the file can't even be measured, its failed read is the thing to report.

@@ -24,12 +24,16 @@ FakePipe is Stdin {
   fn stat_file(self) -> Stdin.stat_file { :stream }
 }
 
+fn failed_read(reason: FsError) -> Failure {
+  Failure { exit_code: 2, message: "{io.error("standard input", reason)}" }
+}
+
 test "a busy pipe isn't taken for one that has ended" {
   arrivals = [Arrival { pause: 0s, bytes: copy "east 1\nserve\n".bytes }].list()
   with Stdin = FakePipe { arrivals, failure: :busy } {
     var intake = Intake(none, :trips)
     expect intake.next()?.trips() == 1
-    expect intake.next() fails io.Error { reason: :busy, .. }
+    expect intake.next() fails failed_read(:busy)
   }
 }
 
@@ -55,18 +59,18 @@ test "a pipe gives each trip that it finished, and then its end or its failure" 
 
   finished = if failure is none { 40 } else { lines[..sent].count("serve\n") }
 
-  var ticks = List<Int>(), reported: FsError? = none
+  var ticks = List<Int>(), reported: Failure? = none
   with Stdin = FakePipe { arrivals, failure } {
     var intake = Intake(none, :trips)
     {
       while intake.next() is some(batch) {
         ticks.extend(batch.all_moves().map(move => Int(move.ticks)))
       }
-    } catch io.Error(error) {
-      reported = error.reason
+    } catch e {
+      reported = e
     }
   }
 
   expect ticks == List.filled_by(finished, trip => 100 * (trip + 1))
-  expect reported == failure
+  expect reported == failure.map(failed_read)
 }

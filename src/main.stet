@@ -6,10 +6,11 @@ import terminal
 import extra/term_ui as ui
 import ./batch { Batch }
 import ./bowl { Bowl }
-import ./debouncing { Debounce, Wavering }
+import ./debouncing { Debounce }
 import ./detail { Detail }
+import ./failure { Failure }
 import ./game { Game }
-import ./intake { BadLine, Intake, Shrunk }
+import ./intake { Intake }
 import ./job { Job }
 import ./printout
 import ./report
@@ -64,8 +65,6 @@ DriveOptions is cli.Cli {
 
 TourOptions is cli.Cli { print as "--print", limit as "--limit LIMIT" }
 
-type NoScreen { reason: LogLine }
-
 // Each trip is reported as soon as it's been typed.
 fn drive(setup: Setup, file: cli.File?, options: DriveOptions) {
   intake = Intake(file?.path(), options.print, options.debounce)
@@ -96,7 +95,7 @@ fn play(setup: Setup) {
       with ui.View = edit provider { view.show(edit draft) }
     })
   }) catch e {
-    fail NoScreen { reason: "{e}" }
+    fail Failure.unusable("can't play: {e}")
   }
 
   if received is some(signal) { Signals.exit_with_signal(signal) }
@@ -112,10 +111,7 @@ fn main() -> u8 {
     :tour(given) => serve_tables(setup, given)
   } catch e {
     return match e {
-      BadLine(bad) => io.report(1, "soup: line {bad.number}: {bad.problem.message}")
-      Wavering(refused) => io.report(1, "soup: {refused.message()}")
-      Shrunk(log) => io.report(2, "soup: {log.message()}")
-      NoScreen(failure) => io.report(2, "soup: can't play: {failure.reason}")
+      Failure(failure) => io.report(failure.exit_code, "soup: {failure.message}")
       io.Error(reason) => io.report(2, "soup: {reason}")
     }
   }
