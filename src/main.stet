@@ -29,58 +29,64 @@ data Options {
   bowl: Bowl = :bowl,    // what the soup is served in
   tuning: Tuning = 100,  // the shaper's period, as a percentage of the bowl's
   command: Command,
-}
+} where can_print(command), "--limit best can't be used with --print ticks"
 
 type Command =
   | play  // drive the robot yourself, from the keyboard
   // make the moves in FILE or standard input, such as "east 2.5"
-  | drive(file: cli.File?, DriveOptions)
-  | tour(TourOptions)  // serve random tables, with generated moves
+  | drive(file: cli.File?, JobOptions, DriveOptions)
+  | tour(TourOptions, JobOptions)  // serve random tables, with generated moves
+
+// Both `drive` and `tour` take these.
+data JobOptions {
+  print: Detail = :trips,  // a report on each trip, just the totals, or every tick as CSV
+  limit: Policy?,          // a speed limit of 1 to 120 cm/s, or best for the highest with no spill
+}
 
 data DriveOptions {
-  print: Detail = :trips,  // a report on each trip, just the totals, or every tick as CSV
-  limit: Policy?,          // a speed limit of 1 to 120 cm/s, or best for the highest with no spill
-  debounce: Debounce?,     // ignore any move or wait that's shorter than this, from 0.01 to 1
-} where can_print(print, limit), "--limit best can't be used with --print ticks"
+  debounce: Debounce?,  // ignore any move or wait that's shorter than this, from 0.01 to 1
+}
 
 data TourOptions {
-  trips: Size = 4,         // how many bowls to deliver
-  seed: Int = 1,           // picks the tables and the driver's pace
-  print: Detail = :trips,  // a report on each trip, just the totals, or every tick as CSV
-  limit: Policy?,          // a speed limit of 1 to 120 cm/s, or best for the highest with no spill
-} where can_print(print, limit), "--limit best can't be used with --print ticks"
+  trips: Size = 4,  // how many bowls to deliver
+  seed: Int = 1,    // picks the tables and the driver's pace
+}
 
 // A row of CSV is a tick of one trip, and with their best limits the robots make different ones.
-fn can_print(detail: Detail, limit: Policy?) -> Bool {
-  not (detail is :ticks and limit is some(:best))
+// This is a rule of the whole command line, so that any bad value is reported ahead of it.
+fn can_print(command: Command) -> Bool {
+  match command {
+    :play => true
+    :drive(_, common, _) | :tour(_, common) =>
+      not (common.print is :ticks and common.limit is some(:best))
+  }
 }
 
 Options is cli.Cli {
   bowl as "--bowl", tuning as "--tuning PERCENT", command as "COMMAND"
 }
 
-DriveOptions is cli.Cli {
-  print as "--print", limit as "--limit LIMIT", debounce as "--debounce SECONDS"
-}
+JobOptions is cli.Cli { print as "--print", limit as "--limit LIMIT" }
+DriveOptions is cli.Cli { debounce as "--debounce SECONDS" }
 
-TourOptions is cli.Cli { print as "--print", limit as "--limit LIMIT" }
+fn JobOptions.job(self, setup: Setup, debounce: Debounce? = none) -> Job {
+  Job { setup, detail: @print, limit: @limit, debounce }
+}
 
 // Each trip is reported as soon as it's been typed.
-fn drive(setup: Setup, file: cli.File?, options: DriveOptions) {
-  intake = Intake(file?.path(), options.print, options.debounce)
-  job = Job { setup, detail: options.print, limit: options.limit, debounce: options.debounce }
-  shift.run(job, intake, Intake.next)
+fn drive(job: Job, file: cli.File?) {
+  shift.run(job, Intake(file?.path(), job.detail, job.debounce), Intake.next)
 }
 
-fn serve_tables(setup: Setup, options: TourOptions) {
-  job = Job { setup, detail: options.print, limit: options.limit }
-  shift.run(job, Orders { tour: Tour(options.seed) }, (edit orders) => orders.next(options))
+fn serve_tables(job: Job, options: TourOptions) {
+  orders = Orders { tour: Tour(options.seed), trips: options.trips }
+  shift.run(job, orders, (edit rest) => rest.next(job.detail))
 }
 
-type Orders { tour: Tour, batch: Batch = Batch() }
+type Orders { tour: Tour, trips: Size, batch: Batch = Batch() }
 
-fn Orders.next(edit self, options: TourOptions) -> Batch? {
-  while @batch.earlier + @batch.trips() < options.trips and not options.print.is_full(@batch) {
+fn Orders.next(edit self, detail: Detail) -> Batch? {
+  while @batch.earlier + @batch.trips() < @trips and not detail.is_full(@batch) {
     route = @tour.next_delivery(move => @batch.add_move(move))
     @batch.end_trip(route)
   }
@@ -107,8 +113,8 @@ fn main() -> u8 {
   setup = Setup { bowl: options.bowl, tuning: options.tuning }
   match options.command {
     :play => play(setup)
-    :drive(file, given) => drive(setup, file, given)
-    :tour(given) => serve_tables(setup, given)
+    :drive(file, common, own) => drive(common.job(setup, own.debounce), file)
+    :tour(own, common) => serve_tables(common.job(setup), own)
   } catch e {
     return match e {
       Failure(failure) => io.report(failure.exit_code, "soup: {failure.message}")

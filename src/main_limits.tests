@@ -272,6 +272,15 @@ test "--limit best can't print ticks" with scenarios {
   })
 }
 
+test "a bad value is reported ahead of that clash" with scenarios {
+  with_tool(() => {
+    expect run_command("drive --limit best --print ticks --debounce 2") == CommandResult {
+      exit_code: 2,
+      stderr: "soup: --debounce: must be 0.01 to 1 (see --help)\n",
+    }
+  })
+}
+
 test "a tour visits the same tables and spots with any limit" with scenarios {
   limit = each("1", "33", "120", "best")
   with_tool(() => {
