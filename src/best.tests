@@ -1,6 +1,7 @@
 import ./motion { Heading }
 import ./outcome { Score }
-import ./plain { Typed }
+import ./plain
+import ./samples { Typed }
 
 fn held(heading: Heading, speed: Limit, ticks: u32) -> Move {
   Move { command: heading.at(10 * speed), ticks }

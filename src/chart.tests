@@ -1,8 +1,9 @@
 import ./bowl { Bowl }
 import ./plain
+import ./samples { east }
 
 fn rows(speed: motion.CommandPart, ticks: u32) -> List<Text> {
-  moves = [Move { command: motion.Command { east: speed }, ticks }]
+  moves = [east(speed, ticks)]
   var trip = Trip(Setup {}, motion.Position {}), chart = Chart(Setup {}, moves)
   trip.run(moves, now => chart.watch(now))
   (raw, shaped) = chart.finish(trip)
@@ -25,13 +26,13 @@ test "a chart fits in 80 columns, however long the trip" (speed: motion.CommandP
 // "Near" is within half of a bar's step, which is an eighth.
 test "a full bar is a wave of the height in the legend, however much has spilled" (
   dish: Bowl,
-  short: List<plain.ShortMove>,
+  short: List<samples.ShortMove>,
 ) {
   stated = legend(dish).words().filter_map(word => word.to_float())
   expect stated.size == 1
 
   var trip = Trip(Setup { bowl: dish }, motion.Position {})
-  trip.run(plain.moves_of(short), now => {
+  trip.run(samples.moves_of(short), now => {
     soup = now.raw.soup
     var strip = Strip { lost_before: soup.lost }
     strip.watch(soup)

@@ -1,6 +1,7 @@
 import ./bowl
 import ./motion { Command, Move, Position }
-import ./plain { ShortMove }
+import ./plain
+import ./samples { ShortMove }
 import ./trip { Robot, Trip }
 
 // The count of one robot's jolts, with each faded by its age.
@@ -13,7 +14,7 @@ fn TrueStir.watch(edit self, robot: Robot) {
 
 // Runs a trip in a convoy, beside the plain code.
 fn expect_enough_stir(setup: Setup, moves: [Move]) {
-  batch = plain.batch_of([moves.list() + [Move { command: motion.stop, ticks: 300 }]])
+  batch = samples.batch_of([moves.list() + [Move { command: motion.stop, ticks: 300 }]])
   commands = batch.all_moves().flat_map(move => List.filled(move.ticks, move.command))
   plans = [Plan(batch, 0)].list()
   var convoy = Convoy(setup, is_charted: false), progress = convoy.set_off(batch, plans)
@@ -32,7 +33,7 @@ test "the stir is never less than a robot's faded count of jolts" (
   setup: Setup,
   short: List<ShortMove>,
 ) {
-  expect_enough_stir(setup, plain.moves_of(short))
+  expect_enough_stir(setup, samples.moves_of(short))
 }
 
 // A jolt in a stretch's last tick has faded the least, so this is where the stir is tightest.

@@ -1,39 +1,48 @@
-import ./plain { ticks_of }
-
-fn east(ticks: u32) -> Move { Move { command: Command { east: 600 }, ticks } }
-fn north(ticks: u32) -> Move { Move { command: Command { north: 600 }, ticks } }
-fn wait(ticks: u32) -> Move { Move { command: motion.stop, ticks } }
+import ./plain
+import ./samples { east, north, ticks_of, wait }
 
 test "a move or a wait is a twitch just when it's under the threshold" {
-  between = each(north(5), wait(5), Move { command: Command { east: 610 }, ticks: 5 })
-  expect clean([east(9), between, east(9)], 0.05) == [east(9), between, east(9)]
-  expect clean([east(9), between, east(9)], 0.06) == [east(9), east(5), east(9)]
+  between = each(north(600, 5), wait(5), east(610, 5))
+  moves = [east(600, 9), between, east(600, 9)]
+  expect clean(moves, 0.05) == moves.list()
+  expect clean(moves, 0.06) == [east(600, 9), east(600, 5), east(600, 9)]
 }
 
 test "twitches in a row all hold the last move or wait that wasn't one" {
-  expect clean([east(5), north(4), wait(4), north(4), wait(5), east(1), north(5)], 0.05)
-    == [east(5), east(4), east(4), east(4), wait(5), wait(1), north(5)]
+  moves = [
+    east(600, 5),
+    north(600, 4),
+    wait(4),
+    north(600, 4),
+    wait(5),
+    east(600, 1),
+    north(600, 5),
+  ]
+  expect clean(moves, 0.05)
+    == [east(600, 5), east(600, 4), east(600, 4), east(600, 4), wait(5), wait(1), north(600, 5)]
 }
 
 test "the robots stand still until something isn't a twitch" {
-  expect clean([east(4), north(4), east(5)], 0.05) == [wait(4), wait(4), east(5)]
+  expect clean([east(600, 4), north(600, 4), east(600, 5)], 0.05)
+    == [wait(4), wait(4), east(600, 5)]
 }
 
 test "a wait that ends a trip is never a twitch, but a short move is" {
-  expect clean([east(5), north(1)], 0.05) == [east(5), east(1)]
-  expect clean([east(5), north(1), wait(1)], 0.05) == [east(5), east(1), wait(1)]
-  last = each(wait(1), north(0))
-  expect clean([east(5), wait(1), last], 0.05) == [east(5), wait(1), last]
+  expect clean([east(600, 5), north(600, 1)], 0.05) == [east(600, 5), east(600, 1)]
+  expect clean([east(600, 5), north(600, 1), wait(1)], 0.05)
+    == [east(600, 5), east(600, 1), wait(1)]
+  last = each(wait(1), north(600, 0))
+  expect clean([east(600, 5), wait(1), last], 0.05) == [east(600, 5), wait(1), last]
 }
 
 test "a move is judged whole, even across lines that take no time" {
-  moves = [east(2), each(east(0), wait(0), north(0)), east(2), east(1)]
+  moves = [east(600, 2), each(east(600, 0), wait(0), north(600, 0)), east(600, 2), east(600, 1)]
   expect clean(moves, 0.05) == moves.list()
   expect clean(moves, 0.06) == [wait(5)]
 }
 
 test "a run can be too long for one Move" {
-  moves = [east(1), east(u32.max_value()), east(1)]
+  moves = [east(600, 1), east(600, u32.max_value()), east(600, 1)]
   expect clean(moves, 1) == moves.list()
 }
 
@@ -63,11 +72,13 @@ test "splitting moves changes no tick" (lines: List<(Line, u8)>) {
 }
 
 test "the stick wavers from the first twitches that last over a second in a row" {
-  second = [east(40), wait(20), north(40)].list()
-  expect find_wavering(second + [wait(50)] + second + [wait(49), east(0)], 0.5) is none
-  expect find_wavering(second + [east(1)], 0.5) == 0
-  expect find_wavering(second + [wait(50)] + second + [east(1), wait(50)] + second + second, 0.5)
-    == 150
+  second = [east(600, 40), wait(20), north(600, 40)].list()
+  expect find_wavering(second + [wait(50)] + second + [wait(49), east(600, 0)], 0.5) is none
+  expect find_wavering(second + [east(600, 1)], 0.5) == 0
+  expect find_wavering(
+    second + [wait(50)] + second + [east(600, 1), wait(50)] + second + second,
+    0.5,
+  ) == 150
 }
 
 test "wavering is found as the plain rule says" (lines: List<Line>) {

@@ -1,7 +1,7 @@
 import random
 import ./bowl
-import ./motion { Command, Heading, Move }
-import ./plain { ShortMove, batch_of }
+import ./motion { Heading, Move }
+import ./samples { ShortMove, batch_of, east }
 import ./tour { Tour }
 
 fn expect_plain_outcomes(setup: Setup, batch: Batch) {
@@ -41,12 +41,8 @@ test "a joystick log's outcomes are the plain ones" (setup: Setup, seed: Int) {
 }
 
 test "any commands' outcomes are the plain ones" (setup: Setup, short: List<ShortMove>) {
-  moves = plain.moves_of(short.first_items(6))
+  moves = samples.moves_of(short.first_items(6))
   expect_plain_outcomes(setup, batch_of([moves, moves.reversed(), moves, moves.last_items(2)]))
-}
-
-fn east(speed: motion.CommandPart, ticks: u32) -> Move {
-  Move { command: Command { east: speed }, ticks }
 }
 
 test "trips that stand still, end with a wait or spill after their stop" {

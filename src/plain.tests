@@ -1,31 +1,17 @@
-// The plain versions of the code that's been tuned, and trips to compare the two on.
-import ./batch { Batch }
+// Slow, plain models for tests to compare the program with: of speed limits, of twitches, and of
+// the tuned code that writes reports and CSV. It also has helpers for those comparisons.
+// Keep each model apart from the code that it checks, or one slip would change both.
 import ./chart { Bars, Chart }
-import ./motion { Command, Heading, Move, Position, millimeter }
+import ./motion { Command, Move, Position, millimeter }
 import ./page { Page }
 import ./report
+import ./samples { Typed }
 import ./slowing { Limit }
 import ./tour { Route }
 import ./trip { Robot, Setup, Trip }
 
-pub data ShortMove { command: Command, ticks: u8 }
-
-pub fn moves_of(short: [ShortMove]) -> List<Move> {
-  short.first_items(20).map(move => Move { command: move.command, ticks: move.ticks })
-}
-
-pub fn ticks_of(moves: [Move]) -> List<Command> {
-  moves.flat_map(held => List.filled(held.ticks, held.command))
-}
-
-// A line that could be typed. With no heading it's a wait, and its speed is in cm/s.
-pub data Typed { heading: Heading?, speed: Limit, ticks: Int where 0 <= it <= 60 }
-
-pub fn Typed.move(self) -> Move {
-  Move { command: @heading?.at(10 * @speed) else motion.stop, ticks: u32(@ticks) }
-}
-
-// The ticket's rule for a speed limit, a tick at a time. Returns each tick's command.
+// Returns each tick's command under a speed limit. A leg's faster ticks add to the distance that's
+// owed, which is paid in ticks at the limit, and then in one slower tick at the leg's end.
 pub fn slowed_ticks(lines: [Typed], limit: Limit) -> List<Command> {
   var slowed = List<Command>()
   for leg in lines.flat_map(line => List.filled(line.ticks, line)).chunks_by(tick => tick.heading) {
@@ -53,7 +39,8 @@ pub fn slowed_ticks(lines: [Typed], limit: Limit) -> List<Command> {
   slowed
 }
 
-// The ticket's rule for twitches, on each tick's command.
+// A run of one command that's under `threshold` ticks is a twitch, unless it's a wait that ends the
+// trip. Its ticks get the command before them, or a stop if there's none.
 pub fn cleaned_ticks(commands: [Command], threshold: Int) -> List<Command> {
   var cleaned = List<Command>()
   for run in commands.chunks_by(command => command) {
@@ -78,16 +65,6 @@ pub fn wavering_start(commands: [Command], threshold: Int) -> Int? {
   }
 
   none
-}
-
-pub fn batch_of(trips: [List<Move>]) -> Batch {
-  var batch = Batch()
-  for moves in trips {
-    for move in moves { batch.add_move(move) }
-    batch.end_trip()
-  }
-
-  batch
 }
 
 // The furthest that a lane's wave may be from a Soup's, in mm, which soups.tests checks. The tests

@@ -1,11 +1,9 @@
+import ./samples { move }
+
 fn trips_in(text: [u8]) -> List<List<Move>> {
   var reader = Reader()
   reader.finish(text[reader.add_lines(text, _ => false)..])
   List.filled_by(reader.batch.trips(), trip => reader.batch.moves_of(trip).list())
-}
-
-fn move(east: motion.CommandPart, north: motion.CommandPart, ticks: u32) -> Move {
-  Move { command: motion.Command { east, north }, ticks }
 }
 
 test "moves, waits, comments and blank lines" {

@@ -1,8 +1,8 @@
-// Holding each command lets a short generated list go around the ring many times.
-data Hold { command: Command, ticks: u8 }
+import ./samples { ShortMove }
 
-// Lists a command for each tick, and then enough stops for the shaper to finish.
-fn commands_of(holds: [Hold], impulses: Impulses) -> List<Command> {
+// Lists a command for each tick, and then enough stops for the shaper to finish. Holding each
+// command lets a short generated list go around the ring many times.
+fn commands_of(holds: [ShortMove], impulses: Impulses) -> List<Command> {
   held = holds.first_items(12).flat_map(hold => List.filled(hold.ticks, hold.command))
   held + List.filled(impulses.span(), motion.stop)
 }
@@ -45,7 +45,7 @@ test "one tick's command comes out as three impulses" {
   expect output[5..].all(velocity => velocity == Velocity {})
 }
 
-test "the stream matches a plain convolution" (gap: Gap, early: Share, holds: List<Hold>) {
+test "the stream matches a plain convolution" (gap: Gap, early: Share, holds: List<ShortMove>) {
   impulses = Impulses.from_pair(gap, early)
   commands = commands_of(holds, impulses)
   output = streamed(impulses, commands)
@@ -53,7 +53,11 @@ test "the stream matches a plain convolution" (gap: Gap, early: Share, holds: Li
   expect output.map(v => Int(v.north)) == convolved(impulses, commands.map(c => Int(c.north)))
 }
 
-test "shaping covers the same ground, and no faster" (gap: Gap, early: Share, holds: List<Hold>) {
+test "shaping covers the same ground, and no faster" (
+  gap: Gap,
+  early: Share,
+  holds: List<ShortMove>,
+) {
   impulses = Impulses.from_pair(gap, early)
   commands = commands_of(holds, impulses)
   output = streamed(impulses, commands)

@@ -1,8 +1,5 @@
-import ./plain { Typed, ticks_of }
-
-fn move(east: motion.CommandPart, north: motion.CommandPart, ticks: u32) -> Move {
-  Move { command: Command { east, north }, ticks }
-}
+import ./plain
+import ./samples { Typed, move, ticks_of }
 
 test "waits, and moves at or under the limit, stay as they are" {
   moves = [move(300, 0, 7), move(0, 0, 5), move(0, -10, 1), move(-212, 212, 3)]

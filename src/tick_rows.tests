@@ -1,11 +1,12 @@
 import ./motion { Position }
-import ./plain { ShortMove }
+import ./plain
+import ./samples { ShortMove }
 import ./trip { Setup }
 
 test "each row is the plain one" (setup: Setup, number: Size, short: List<ShortMove>) {
   var trip = Trip(setup, Position {}), rows = TickRows(number), expected = ""
   actual = plain.written((edit page) => {
-    trip.run(plain.moves_of(short), now => {
+    trip.run(samples.moves_of(short), now => {
       rows.watch(edit page, now)
       expected.add(plain.csv_row(number, now))
     })

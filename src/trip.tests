@@ -1,17 +1,9 @@
-data ShortMove { command: Command, ticks: u8 }
+import ./samples { ShortMove, east, moves_of }
 
 fn finished(setup: Setup, moves: [Move]) -> Trip {
   var trip = Trip(setup, Position {})
   trip.run(moves, _ => {})
   trip
-}
-
-fn moves_of(short: [ShortMove]) -> List<Move> {
-  short.first_items(20).map(move => Move { command: move.command, ticks: move.ticks })
-}
-
-fn east(speed: motion.CommandPart, ticks: u32) -> Move {
-  Move { command: Command { east: speed }, ticks }
 }
 
 test "at a walk, shaping saves all of the soup and costs one period" {

@@ -1,4 +1,5 @@
-import ./plain { ShortMove }
+import ./plain
+import ./samples { ShortMove }
 import ./trip { Setup }
 
 fn text_of(number: Size, route: Route?, made: Outcome) -> Text {
@@ -11,7 +12,7 @@ test "a report is the plain one" (
   route: Route?,
   short: List<ShortMove>,
 ) {
-  moves = plain.moves_of(short)
+  moves = samples.moves_of(short)
   made = outcome.of_moves(setup, moves, is_charted: true)
   expect text_of(number, route, made) == plain.trip_report(setup, number, route, moves)
 }
