@@ -1,5 +1,6 @@
 // Some consecutive trips, with their moves in one list. It's the work that a core is given.
-import ./motion { Move }
+import ./long_move
+import ./motion { Command, Move }
 import ./tour { Route }
 
 // One huge trip doesn't make the next batch set aside room for more moves than this.
@@ -43,6 +44,10 @@ pub inline fn Batch.bounds_of(self, trip: Size) -> (Size, Size) { (@start_of(tri
 pub inline fn Batch.route_of(self, trip: Size) -> Route? { @routes.get(trip) }
 
 pub inline fn Batch.add_move(edit self, move: Move) { @moves.push(move) }
+
+pub inline fn Batch.add_long_move(edit self, command: Command, ticks: Size) {
+  long_move.push(edit @moves, command, ticks)
+}
 
 pub inline fn Batch.add_moves(edit self, moves: [Move]) { @moves.extend(moves) }
 

@@ -165,11 +165,7 @@ inline fn Reader.add(edit self, line: Line) {
     :move(command, ticks) => {
       if ticks > max_trip_ticks - @ticks { fail Problem.too_long }
       @ticks += ticks
-
-      // A Move lasts up to 16 months, and a longer line takes several.
-      longest = Int(u32.max_value())
-      for _ in 0..ticks / longest { @batch.add_move(Move { command, ticks: u32.max_value() }) }
-      @batch.add_move(Move { command, ticks: u32(ticks % longest) })
+      @batch.add_long_move(command, ticks)
     }
   }
 

@@ -2,6 +2,7 @@
 part slowing_spec
 
 import ./course { Steering, destination, duration }
+import ./long_move
 import ./motion { Command, Heading, Move, Speed, fine }
 import ./shaper { Axis, along, speed_squared }
 
@@ -74,7 +75,7 @@ fn Leg.stretch(edit self, edit slowed: List<Move>, pace: Speed, ticks: u32, top_
   }
 
   distance = @left_over + pace * ticks
-  hold(edit slowed, @bearing.at(top_pace), distance / top_pace)
+  long_move.push(edit slowed, @bearing.at(top_pace), distance / top_pace)
   @left_over = distance % top_pace
 }
 
@@ -87,26 +88,6 @@ fn Leg.end(self, edit slowed: List<Move>) {
 
   if @left_over > 0 {
     slowed.push(Move { command: @bearing.at(@left_over), ticks: 1 })
-  }
-}
-
-// A Move lasts up to 16 months, and a longer time takes several.
-fn hold(edit slowed: List<Move>, command: Command, ticks: Size) {
-  claim destination(slowed, :east) == destination(old slowed, :east) + fine * ticks * command.east
-  claim destination(slowed, :north)
-    == destination(old slowed, :north) + fine * ticks * command.north
-  claim every move in slowed { move.command == command or (old slowed).has(move) }
-
-  var left = ticks
-  while left > 0 {
-    invariant destination(slowed, :east)
-      == destination(old slowed, :east) + fine * (ticks - left) * command.east
-    invariant destination(slowed, :north)
-      == destination(old slowed, :north) + fine * (ticks - left) * command.north
-
-    piece = min(left, Int(u32.max_value()))
-    slowed.push(Move { command, ticks: u32(piece) })
-    left -= piece
   }
 }
 
