@@ -140,16 +140,23 @@ inline fn Reader.add_usual(edit self, text: [u8], block: Block, first: Int, end:
   moves = block.moves[first..end]
   ticks = moves.sum(move => Int(move.ticks))
   if ticks > max_trip_ticks - @ticks {
-    // One of them is too long, and this finds its line.
-    for index, move in moves {
-      invariant @ticks == old @ticks + moves[..index].sum(earlier => Int(earlier.ticks))
-
-      @add(:move(move.command, move.ticks))
-    }
+    @lines += count_within(moves, max_trip_ticks - @ticks)  // The next line is the bad one.
+    fail Problem.too_long
   }
 
   @batch.add_moves(moves)
   (@ticks, @lines) = (@ticks + ticks, @lines + moves.size)
+}
+
+// How many of the first moves fit in this many ticks.
+fn count_within(moves: [Move], ticks: Int) -> Size {
+  var left = ticks
+  for count, move in moves {
+    if move.ticks > left { return count }
+    left -= move.ticks
+  }
+
+  moves.size
 }
 
 // Reads what comes after the last line's end, and ends the last trip.

@@ -158,3 +158,9 @@ test "a usual line can be the one that overflows the odometer" {
   (_, lines, problem) = quick_reading(text)
   expect lines == 3 and problem == Problem.too_long
 }
+
+test "usual lines can fill the odometer exactly" {
+  text = padded("east 1172812399.71 120\n" + "east 1\n".repeat(2) + "wait 0\nwait 0.01")
+  (_, lines, problem) = quick_reading(text)
+  expect lines == 5 and problem == Problem.too_long
+}
