@@ -1,4 +1,5 @@
-// Writes the report on one trip. Its columns have the usual widths of the totals'.
+// Writes the report on one trip. Its columns have the usual widths of the totals', but never
+// widen, so a figure that's too long pushes the rest of its row to the right.
 import ./best { Limits }
 import ./chart { Bars }
 import ./digits { Piece, digit_count, fixed_units, put_piece }
@@ -14,6 +15,12 @@ const max_report_size = 1024
 
 const headings: Piece<64> =
   Piece("\n" + report.row("", "travel time", "soup lost", "slosh left").trim_end())
+
+// A number is padded to its column's width, less what's written after it.
+const widths = report.Widths {}
+const seconds_width = widths.time - " s".size
+const whole_milliliters_width = widths.lost - ".0 mL".size
+const millimeters_width = widths.last - " mm".size
 
 // Ticks are written as hundredths of a second.
 claim ticks_per_second == 100
@@ -74,23 +81,25 @@ inline fn put_distance(edit page: Page, units: Int, directions: [Piece<16>; 2]) 
 }
 
 inline fn put_score(edit page: Page, score: Score) {
-  put_column(edit page, score.travel_ticks, 10)
+  put_column(edit page, score.travel_ticks, seconds_width)
   page.put(" s ")
 
   // This rounds up, so that a few drops never show as nothing.
   tenths = score.lost.ceil_div(100)
   count = digit_count(tenths / 10)
-  page.put_spaces(10 - count - (count - 1) / 3)
+  commas = (count - 1) / 3
+  page.put_spaces(whole_milliliters_width - count - commas)
   page.put_with_commas(tenths / 10)
   page.put(".")
   page.put_number(tenths % 10)
   page.put(" mL ")
 
   if score.slosh_left is some(slosh) {
-    put_column(edit page, slosh, 8)
+    put_column(edit page, slosh, millimeters_width)
     page.put(" mm")
   } else {
-    page.put("    no soup")
+    page.put_spaces(widths.last - "no soup".size)
+    page.put("no soup")
   }
 }
 
@@ -101,7 +110,7 @@ fn put_limit(edit page: Page, limit: Limit?) {
 fn put_last_column(edit page: Page, text: Str) { page.put(" {text.pad_start(12)}") }
 
 inline fn put_column(edit page: Page, hundredths: Size, width: Int) {
-  page.put_spaces(width - 3 - digit_count(hundredths / 100))
+  page.put_spaces(width - ".00".size - digit_count(hundredths / 100))
   page.put_hundredths(hundredths)
 }
 
