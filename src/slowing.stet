@@ -62,8 +62,8 @@ type Leg {
   left_over: Speed = 0,
 }
 
-// Adds a move that's faster than `top_pace`.
-fn Leg.stretch(edit self, edit slowed: List<Move>, pace: Speed, ticks: u32, top_pace: Speed) {
+// Adds a move that's faster than `top_pace`, as more ticks at that pace.
+fn Leg.add_fast(edit self, edit slowed: List<Move>, pace: Speed, ticks: u32, top_pace: Speed) {
   proved require top_pace > 0
   claim @bearing == old @bearing and @left_over < top_pace
   claim @reach(slowed, :east)
@@ -119,7 +119,7 @@ pub fn slow(moves: [Move], limit: Limit) -> List<Move> {
     if pace <= top_pace {
       slowed.push(move)
     } else {
-      leg.stretch(edit slowed, pace, move.ticks, top_pace)
+      leg.add_fast(edit slowed, pace, move.ticks, top_pace)
       proof is_allowed(moves, limit, index, bearing, pace, leg.left_over)
     }
   }
