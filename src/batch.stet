@@ -61,8 +61,8 @@ pub fn Batch.end_trip(edit self, route: Route? = none) {
 }
 
 // The same finished trips, each with the moves that `rewrite` makes of its own. A trip that's left
-// with no moves still counts.
-pub fn Batch.rewritten(self, rewrite: fn([Move]) -> List<Move>) -> Batch {
+// with no moves still counts. If each lasts as long as before, `keeps_time` saves adding them up.
+pub fn Batch.rewritten(self, keeps_time: Bool, rewrite: fn([Move]) -> List<Move>) -> Batch {
   claim result.earlier == @earlier and result.trips() == @trips()
   claim every trip in 0..@trips() {
     result.moves_of(trip) == rewrite(@moves_of(trip)) and result.route_of(trip) == @route_of(trip)
@@ -77,7 +77,7 @@ pub fn Batch.rewritten(self, rewrite: fn([Move]) -> List<Move>) -> Batch {
     made.ends.push(made.moves.size)
   }
 
-  made.ticks = motion.ticks_in(made.moves)
+  made.ticks = if keeps_time { @ticks } else { motion.ticks_in(made.moves) }
   made
 }
 

@@ -41,13 +41,13 @@ pub fn Job.prepare(self, take given: Batch) -> Batch {
   }
 
   debounced = if @debounce is some(debounce) {
-    given.rewritten(moves => clean(moves, debounce))
+    given.rewritten(keeps_time: true, moves => clean(moves, debounce))
   } else {
     take given
   }
 
   some(:fixed(limit)) = @limit else return debounced
-  debounced.rewritten(moves => slow(moves, limit))
+  debounced.rewritten(keeps_time: false, moves => slow(moves, limit))
 }
 
 // Each list has an item for each trip, but `limits` is empty unless the robots have their own.
