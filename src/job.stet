@@ -55,7 +55,7 @@ pub data Results { outcomes: List<Outcome>, limits: List<Limits> = [] }
 
 // Whether an outcome is true to a prepared trip, under the robots' own limits if they have those.
 pub spec fn Job.is_true(self, moves: [Move], made: Outcome, limits: Limits?) -> Bool {
-  if @has_own_limits() {
+  if @limit is some(:best) {
     limits is some(own) and own.lead_to(made, @setup, moves)
   } else {
     limits is none and made.is_true_to(moves, @setup.impulses(), @setup.bowl.serving())
