@@ -1,17 +1,20 @@
 # Steady Soup
 
-A robot waiter carries soup, and every change of speed makes it slosh. An *input shaper* splits each
+Steady Soup is a terminal simulation that shows why control engineers use input shaping. A robot
+waiter carries soup, and every change of speed makes it slosh. An *input shaper* splits each
 joystick command into three smaller ones, half a slosh period apart, so that their waves cancel.
-Each trip is run both raw and shaped, to show what that saves and what it costs.
+Each trip is made by a *raw* robot, which gets your commands as they are, and by a *shaped* one, so
+you can see how much soup shaping saves and how much time it costs.
 
-    stet build                                        # writes tmp/main
-    tmp/main play                                     # drive it yourself, in an 80 by 24 terminal
-    tmp/main tour                                     # four generated trips between the tables
-    tmp/main tour --tuning 150                        # the same, with a badly tuned shaper
-    tmp/main tour --trips 100000 --print totals       # 100 million ticks, in about 0.04 seconds
-    printf 'east 3\nnorth 1.5 40\n' | tmp/main drive  # typed moves
+## Run a trip
+Run `stet build` in this folder, which writes the program to tmp/main. Then give its `drive` command
+some moves. These go east for 3 s at the usual 60 cm/s, and then north for 1.5 s at 40 cm/s. Every
+example with a `$` shows all that its command prints.
 
-The last one reports:
+    $ printf 'east 3\nnorth 1.5 40\n' | tmp/main drive
+    The bowl holds 1,017.9 mL, 20 mm below its rim, and sloshes every 0.54 s.
+    The shaper sends 27.4% of a command now, 49.9% after 0.27 s, 22.7% after 0.54 s.
+    In the charts, █ is a wave near or over 20 mm, ! a spill and · an empty bowl.
 
     Trip 1: both robots stop 1.80 m east and 0.60 m north
               travel time       soup lost  slosh left
@@ -20,26 +23,24 @@ The last one reports:
       raw    |!!!!!!!!!!!!!!!!!██!█████████▇▇█▆!!!!!!!!!!!!█!!█!!█!!██████████████|
       shaped |▅▆▄▄▅▄                           ▄▇▆▄▆▆▁          ▃▄▃▃▃▃            |
 
+    In all: 1 trip, 540 ticks
+              travel time       soup lost clean trips
+      raw          4.50 s        557.3 mL           0
+      shaped       5.04 s          0.0 mL           1
+
+The raw robot loses over half of its soup. The shaped one loses none, and arrives 0.54 s later.
 The bars are the wave's height over time, and `!` is a spill. `█` is a wave near or over the rim of
 a full dish: 15 mm for the cup, 20 for the bowl and 30 for the tureen. A spill doesn't change that.
 
-## Why not just drive slower?
-`--limit best` finds the highest speed limit at which each robot loses no soup.
+You can also steer the robots yourself with `play`, or have `tour` generate trips between the tables
+of a dining room.
 
-    printf 'east 1 100\nnorth 1 100\n' | tmp/main drive --limit best
+    tmp/main play                                # This needs a terminal of at least 80 by 24.
+    tmp/main tour                                # This makes four trips.
+    tmp/main tour --tuning 150                   # These have a badly tuned shaper.
+    tmp/main tour --trips 100000 --print totals  # That's 100 million ticks, in under a second.
 
-    Trip 1: both robots stop 1.00 m east and 1.00 m north
-              travel time       soup lost  slosh left  speed limit
-      raw         11.78 s          0.0 mL    13.84 mm      17 cm/s
-      shaped       3.88 s          0.0 mL     0.00 mm      60 cm/s
-      raw    |▆▅▅▅▄▄▄▄▃▃▃▃▂▂▂▂▂▂▂▂▁▁▁▁▁▁▁▁▁██▇▆▆▆▅▅▄▄▄▄▃▃▃▃▃▃▂▂▂▂▂▂▂▁▁▁▁▂▅▅▄▄▄▄▃▃|
-      shaped |▆▅▅     ██▇     ▄▆▅▃                                               |
-
-Both charts have the same time scale, so they show who arrives first. A robot that loses nothing on
-the trip as given shows `none`, and one that spills at every limit gets 1. Slower isn't always
-safer: on `east 1`, the raw robot spills at 20 and 21 cm/s, but not at 23.
-
-## Controls
+## Controls and options
 In `play`, the arrows or `w a s d` steer, space stops, `+` and `-` set the speed, and `q` quits. You
 drive both robots at once: `R` is raw, `S` is shaped, and `@` is both. Stop at the marked table to
 serve it. Try taking a corner at 100 cm/s, where even the shaped robot spills.
@@ -64,19 +65,53 @@ end in LF or CR LF, and one with text on both sides of a CR is a bad line.
 | `--debounce 0.01..1` | For `drive`. Ignores any move or wait that lasts less than this many seconds |
 | `--trips N`, `--seed N` | For `tour` |
 
+## Why not just drive slower?
+`--limit best` finds the highest speed limit at which each robot loses no soup.
+
+    $ printf 'east 1 100\nnorth 1 100\n' | tmp/main drive --limit best
+    The bowl holds 1,017.9 mL, 20 mm below its rim, and sloshes every 0.54 s.
+    The shaper sends 27.4% of a command now, 49.9% after 0.27 s, 22.7% after 0.54 s.
+    Each robot has its own best speed limit for each trip.
+    In the charts, █ is a wave near or over 20 mm, ! a spill and · an empty bowl.
+
+    Trip 1: both robots stop 1.00 m east and 1.00 m north
+              travel time       soup lost  slosh left  speed limit
+      raw         11.78 s          0.0 mL    13.84 mm      17 cm/s
+      shaped       3.88 s          0.0 mL     0.00 mm      60 cm/s
+      raw    |▆▅▅▅▄▄▄▄▃▃▃▃▂▂▂▂▂▂▂▂▁▁▁▁▁▁▁▁▁██▇▆▆▆▅▅▄▄▄▄▃▃▃▃▃▃▂▂▂▂▂▂▂▁▁▁▁▂▅▅▄▄▄▄▃▃|
+      shaped |▆▅▅     ██▇     ▄▆▅▃                                               |
+
+    In all: 1 trip
+              travel time       soup lost clean trips
+      raw         11.78 s          0.0 mL           1
+      shaped       3.88 s          0.0 mL           1
+
+Both charts have the same time scale, so they show who arrives first. A robot that loses nothing on
+the trip as given shows `none`, and one that spills at every limit gets 1. Slower isn't always
+safer: on `east 1`, the raw robot spills at 20 and 21 cm/s, but not at 23.
+
 ## A twitchy joystick
 A worn joystick bounces for a tick or two. This log loses the raw robot 158.6 mL as it is, and none
 with `--debounce`:
 
-    printf 'east 2 15\nwest 0.03 120\neast 2 15\n' | tmp/main drive --debounce 0.05
+    $ printf 'east 2 15\nwest 0.03 120\neast 2 15\n' | tmp/main drive --debounce 0.05 --print totals
+    The bowl holds 1,017.9 mL, 20 mm below its rim, and sloshes every 0.54 s.
+    The shaper sends 27.4% of a command now, 49.9% after 0.27 s, 22.7% after 0.54 s.
+    Twitches under 0.05 s are ignored.
 
-A move or a wait that lasts less than that many seconds is a *twitch*. It still takes its time, but
-both robots keep getting the last move or wait that wasn't one, or stand still if the trip has had
-none. A wait that ends a trip is never a twitch. Lines in a row with the same heading and speed are
-one move, so a log can have a line for each tick. A speed limit applies to the cleaned trip.
+    In all: 1 trip, 458 ticks
+              travel time       soup lost clean trips
+      raw          4.03 s          0.0 mL           1
+      shaped       4.57 s          0.0 mL           1
+
+A move or a wait that's shorter than the `--debounce` time is a *twitch*. It still takes its time,
+but both robots keep getting the last move or wait that wasn't one, or stand still if the trip has
+had none. A wait that ends a trip is never a twitch. Lines in a row with the same heading and speed
+are one move, so a log can have a line for each tick. A speed limit applies to the cleaned trip.
 
 If twitches in a row last more than 1 s in all, nobody can tell what the stick meant. `drive` then
-stops as it does at a bad line, with nothing of that trip, no totals and exit code 1:
+stops as it does at a bad line, with nothing of that trip, no totals and exit code 1. Its message
+looks like this:
 
     soup: trip 1: the joystick twitches for over 1 s, from 1.00 s into the trip
 
@@ -96,6 +131,83 @@ stops as it does at a bad line, with nothing of that trip, no totals and exit co
   unnoticed. If `drive` does find that the file got shorter, it says so after the trips that it has
   read, and exits with 2.
 
+## What's proved and what's only tested
+`stet prove --thorough` checks the proofs, which hold for every input. `stet test --thorough
+--scripts` runs the tests, which try just some. In short, it's proved where and when the robots
+stop, and how fast they go. The figures for soup lost and slosh left are only tested.
+
+The proofs are about calls that return, so they don't rule out a panic. They cover a report's
+figures before those are rounded and laid out. A robot's *course* is the velocity that its moves
+call for at each tick: the command for the raw robot, and the convolution of the commands with the
+impulses for the shaped one (src/course.stet). *Convoys* and the *plain code* are the two ways of
+making a trip, which "How it works" describes.
+
+| Check | Shaping and soup |
+|-|-|
+| Proved | The three weights are never negative, and sum to exactly one. |
+| Proved | Both robots come to rest at exactly the spot where the moves lead. |
+| Proved | The shaped robot's course is never faster than the fastest move. |
+| Proved | In the plain code, the shaper's output is the convolution at every tick. |
+| Proved | A tick of the shaper allocates no memory, and nor does a convoy as it drives. |
+| Proved | In the plain code, each soup is jolted by the change in its own robot's velocity. |
+| Proved | There, soup spills just when some is left and it tops the rim, to within 0.001 mm. |
+| Proved | There, no more soup is lost than was served. A convoy checks that on every trip instead. |
+| Tested | A tuned shaper leaves under 1% of the slosh. |
+| Tested | The waves follow the oscillator's equation, and spill the right amount. |
+| Tested | Nothing more could spill once a trip is over. |
+
+| Check | The output of `drive` and `tour` |
+|-|-|
+| Proved | The reported spot is where the moves lead after any cleaning, and no limit changes it. |
+| Proved | Each travel time is when that robot last stops, on the course of the moves it was given. |
+| Proved | The number writers give a count's digits, with commas or as hundredths or thousandths. |
+| Proved | A convoy's soup gets each change in its robot's velocity, scaled, until it's empty.¹ |
+| Tested | A convoy gives the same losses, slosh, ticks and bars as the plain code.² |
+| Tested | The options that you type are used, and each robot is given the cleaned and slowed moves. |
+| Tested | Every trip is reported once and in order, with the same answer on one core as on all. |
+| Tested | The rounding, layout, charts, totals and CSV are right, and millions of ticks are quick. |
+
+| Check | Speed limits |
+|-|-|
+| Proved | On a slowed course, neither robot is faster than the limit or than the fastest move. |
+| Proved | With `best`, each robot's travel time is the one for the limit that's shown beside it. |
+| Proved | The search gives no limit just when its trial of the trip finds no spill. |
+| Proved | Otherwise it gives the highest limit whose trial finds none, or 1 if they all spill. |
+| Tested | A trial agrees with the report about spills, and each robot gets its own search's answer. |
+| Tested | `--limit N` gives the same figures as a `best` of N. |
+| Tested | Slowing keeps the route, takes no longer than it must, and ignores how a move is split. |
+
+| Check | Twitches |
+|-|-|
+| Proved | Cleaning keeps a trip's time, and gives each tick the latest command that's no twitch's. |
+| Proved | It changes no tick of a trip with no twitch, and ignores how a move is split into lines. |
+| Proved | A twitch's heading and speed change no cleaned tick, if the same ticks stay twitches. |
+| Proved | The search for over 1 s of twitches in a row finds the first, just when there is one. |
+| Proved | If it finds none, cleaning replaces no more than 1 s of the trip at a stretch. |
+| Tested | `drive` searches every trip, and refuses it if that finds anything. |
+
+| Check | Reading a log |
+|-|-|
+| Proved | The quick parser takes whole lines, and reads each of its moves as the full parser would. |
+| Proved | The reader says that there are no more trips only after it has noted the input's end. |
+| Tested | The full parser reads each line rightly, and the lines are gathered into the right trips. |
+| Tested | A failed read is never noted as the end, and is reported after the trips before it. |
+| Tested | No move is lost to a stray CR, and a file that shrinks is said to be shorter. |
+
+| Check | The dining room |
+|-|-|
+| Proved | In `play`, both robots have stopped at exactly the same spot when a trip is over. |
+| Proved | There, the raw robot only moves by driving, and only to spots that the bumper calls clear. |
+| Tested | Neither robot hits a table or a wall, in `play` or `tour`. |
+| Tested | `play` draws the right screen, and gives each trip the chosen bowl and tuning. |
+
+¹ Rounding moves each by under a ten-thousandth of the smallest. The proofs about convoys need the
+last impulse to have some weight, and the scale to be from 0.1 to 1, which are checked as a convoy
+is set up. That the scale suits the bowl is only tested.
+
+² That rests on bounds on a convoy's errors, which were worked out by hand and aren't proved. The
+tests push waves to the edge of a drop, a digit or a bar, and errors as far as they can go.
+
 ## How it works
 The shaper (src/shaper.stet) is a ZVD shaper in integers, so nothing is rounded as it runs. A tick
 takes three multiplications for each axis, and one ring buffer of 512 bytes. The soup
@@ -107,6 +219,7 @@ That plain code, a tick at a time (src/trip.stet), defines every answer. It runs
 `--limit best` and any trip that has too few others of its length beside it. The rest of `drive` and
 `tour` goes faster, and prints the same:
 - Trips are cut into batches, which run on all cores and are printed in order (src/shift.stet).
+  src/job.stet says what's done with each batch, and src/printout.stet writes its text.
 - A *convoy* runs 32 trips side by side in vector lanes (src/convoy.stet). It convolves the
   joystick's changes with the same impulses, and keeps only the latest of them, in arrays.
 - A convoy's soup uses cheaper arithmetic, with a bound on its error (src/soups.stet). If a drop, a
@@ -117,6 +230,10 @@ That plain code, a tick at a time (src/trip.stet), defines every answer. It runs
 `--debounce` (src/debouncing.stet) and then a limit (src/slowing.stet) rewrite a trip's moves before
 either robot gets them. `best` tries each limit from 120 down, and gives one up at its first drop
 (src/best.stet).
+
+Most modules have their tests beside them, and src/main*.tests run the whole command. They share
+the slow models in src/plain.tests and the moves in src/samples.tests. The scripts in test/ run the
+built program at full size.
 
 ## Speed
 These are for four cores with AVX-512, with the output thrown away. They took up to twice as
@@ -138,102 +255,3 @@ one huge trip takes.
 
 `tour --trips 1000 --limit best` takes about 0.3 s. A trip that's calm for a long time before it
 spills is much slower, since that part is run again for each limit below its fastest move.
-
-## What's proved
-A robot's *course* is the velocity that a trip's moves call for at each tick (src/course.stet). For
-the raw robot that's the command, and for the shaped one it's the convolution of the commands with
-the impulses.
-
-These gaps apply throughout:
-- The proofs cover where and when the robots stop, and how fast they go. The figures for soup lost
-  and slosh left, and the charts, are only tested, apart from the rules about soup below.
-- They cover a report's figures before those are rounded and laid out. That every trip is reported,
-  once and in order, is only tested. So are the totals and the CSV.
-- That the options you type are the ones that get used is only tested.
-- They're about calls that return, so they don't rule out a panic.
-
-**The course**
-- The three weights are never negative, and sum to exactly one.
-- So both robots come to rest at exactly the spot where the moves lead.
-- The shaped robot is never faster than the fastest move.
-
-**Each report from `drive` or `tour`,** whether or not a convoy made the trip
-- The reported spot is exactly where the trip's moves lead, and no speed limit changes it. With
-  `--debounce`, it's where the cleaned moves lead.
-- Each travel time is when that robot last stops on the course of the moves that it was given, and
-  by then it has driven exactly to that spot. That it's given the cleaned or slowed moves, and not
-  others that end at the same spot, is only tested.
-- No more soup is lost than was served. In a convoy that's checked on every trip, with a panic if
-  it fails.
-
-**Speed limits**
-- On the course of the slowed moves, neither robot is ever faster than the limit, or than the
-  fastest move that takes any time. That slowing keeps the route, takes no longer than it must and
-  isn't changed by splitting a move is only tested.
-- With `best`, each robot's travel time is the one for the limit that's shown beside it.
-- The search for `best` gives no limit just when its trial of the trip finds no spill. Otherwise it
-  gives the highest limit whose trial finds none, or 1 if every limit spills. That a trial agrees
-  with the report about spills, and that each robot gets its own search's answer, are only tested.
-  So is that `--limit N` gives the same figures as a `best` of N.
-
-**Twitches**
-- A cleaned trip lasts as long as the typed one. Each of its ticks has the command of the latest
-  tick so far that's not in a twitch, or a stop if there's none.
-- So cleaning changes no tick of a trip that has no twitch, and it doesn't matter how a move is
-  split into lines.
-- A twitch's heading and speed change no cleaned tick, so long as the same ticks are still twitches.
-  A twitch that's changed to match its neighbor joins that move, and may then count.
-- The search for over 1 s of twitches in a row finds the start of the first such stretch, and finds
-  nothing just when there's none. Then cleaning replaces no more than 1 s of the trip at a stretch.
-  That `drive` searches every trip, and refuses it if that finds anything, is only tested.
-
-**A convoy** keeps no velocities or positions. It gives each soup a *jolt* when its robot's velocity
-changes.
-- At every tick, a soup's jolt is the change in its own robot's velocity on the course, times a
-  scale. Rounding moves it by under a ten-thousandth of the smallest jolt. That the scale suits the
-  bowl, and what the soup does with its jolts, are only tested.
-- A soup gets all of its robot's jolts, unless its bowl is empty first.
-- A convoy allocates no memory as it drives, however long its trips are.
-
-Those proofs need the last impulse to have some weight, and the scale to be from 0.1 to 1. Both are
-checked as a convoy is set up, and the tests try every bowl's scale and every tuning.
-
-**The plain code**
-- At every tick, the shaped robot's velocity is the convolution of the commands with the impulses,
-  and is no faster than the fastest of the three that it blends. A tick of the shaper allocates no
-  memory.
-- When a trip is over, in `play` too, both robots have stopped at exactly the same spot.
-- Each soup is jolted by the change in its own robot's velocity. The size of the wave that this
-  raises is only tested.
-- Soup spills in a tick just when its crest tops the rim and there's some left, and no more is lost
-  than was served. The rim's height above the soup is right to 0.001 mm, for the dish and the soup
-  that's left. How much spills is only tested.
-- In `play`, the raw robot only gets anywhere by driving there, and is always at a spot that the
-  bumper counts as clear. Which spots those are is only tested.
-
-**Reading and writing**
-- `drive`'s reader says that there are no more trips only after it has noted the input's end. That a
-  failed read is never noted as the end, and is reported after the trips before it, is only tested.
-- The quick parser cuts the text into whole lines, and each move that it supplies is the one that
-  the full parser would read from that line. Gathering the lines into trips is only tested.
-- The number writers give the decimal digits of a count, with its commas, or as hundredths or
-  thousandths. Rounding a float to such a count is only tested.
-
-## What's only tested
-- A convoy's soup lost, slosh left, count of ticks and bars are just what the plain code gives. That
-  includes spilling just when the soup tops the rim.
-- Its bounds on errors were worked out by hand, and aren't proved. The tests set each against a
-  count of its worst roundings, drive a lane as far from a plain soup as calming can, and steer
-  waves to the edge of a drop, a digit or a bar. They also check the count of jolts that feeds the
-  bound, at every tick.
-- A script checks long runs against what the program printed before it was tuned, on one core and
-  on all of them.
-- A script checks the best limits of 2,000 toured trips against runs at all 120 fixed ones.
-- With `best`, each chart is from its own robot's trip, and both have the longer one's time scale.
-- The impulses suit the bowl: a tuned shaper leaves under 1% of the slosh.
-- The wave follows the oscillator's equation, and nothing more could spill once a trip is over.
-- The shaped robot hits no table or wall in `play`, and neither robot does in `tour`.
-- Each trip in `play` has the bowl and the tuning that were chosen.
-- No move is lost to the way that a log's lines end, and a file that shrinks is said to be shorter.
-- Reading the other lines, the reports, the screen and the speed. A script also checks the CSV
-  against a convolution of its own.
